@@ -1,0 +1,90 @@
+// One rope that went underground, and the pieces that it has been cut into.
+import json { Json }
+import ./length { Length, Metres }
+import ./place { Place }
+
+pub table Colour | label: Str | paint: Literal {
+  red            | "Red"      | "#ff6b5e"
+  orange         | "Orange"   | "#ff9f45"
+  yellow         | "Yellow"   | "#f2e35c"
+  green          | "Green"    | "#5fd68b"
+  blue           | "Blue"     | "#62b0ff"
+  purple         | "Purple"   | "#c49bff"
+  white          | "White"    | "#f1efe8"
+  black          | "Black"    | "#868c94"
+}
+
+pub Colour is Json
+
+// `cut_from` is the position of the piece that this one was cut off. The first piece ignores it.
+pub data Piece { length: Length, place: Place, cut_from: Size = 0 }
+pub Piece is Json
+
+pub type Rope {
+  pub readonly colour: Colour,
+  pub readonly length: Length,
+  pub readonly pieces: List<Piece>,
+}
+  // However it's been cut, the pieces add up to the rope that was packed.
+  claim @pieces.sum(piece => piece.length.units) == @length.units
+  claim @pieces.size >= 1
+  claim every at in 1..@pieces.size { @pieces[at].cut_from < at }
+
+pub Rope is Json
+
+pub fn Rope.new(colour: Colour, length: Length, place: Place = :bags) -> Rope {
+  Rope { colour, length, pieces: [Piece { length, place }] }
+}
+
+pub fn Rope.move(edit self, at: Size, to: Place) {
+  require at < @pieces.size
+
+  @pieces[at].place = to
+}
+
+// A cut has to leave some rope on both sides of the knife.
+pub fn Rope.can_cut(self, at: Size, offcut: Length) -> Bool {
+  at < @pieces.size and offcut < @pieces[at].length and @pieces[at].place != :written_off
+}
+
+// The piece stays where it is, and what's cut off it goes into the bags.
+pub fn Rope.cut(edit self, at: Size, offcut: Length) {
+  require @can_cut(at, offcut)
+  spec before = old @pieces
+  claim @pieces.size == before.size + 1
+  claim @pieces[at].length + @pieces[before.size].length == before[at].length
+  claim @pieces[at].place == before[at].place
+  claim @pieces[before.size] == Piece { length: offcut, place: :bags, cut_from: at }
+  claim every other in 0..before.size { other == at or @pieces[other] == before[other] }
+
+  @pieces[at].length -= offcut
+  @pieces.push(Piece { length: offcut, place: :bags, cut_from: at })
+}
+
+// An offcut that's hanging on a pitch can't be taken back without changing that pitch's count.
+pub fn Rope.can_undo_cut(self) -> Bool {
+  @pieces.size > 1 and @pieces[@pieces.size - 1].place.zone() != :pitches
+}
+
+// Joins the latest offcut back on to the piece that it came from, wherever that is now.
+pub fn Rope.undo_cut(edit self) {
+  require @can_undo_cut()
+
+  offcut = @pieces.remove(@pieces.size - 1)
+  @pieces[offcut.cut_from].length += offcut.length
+}
+
+pub proof fn undoing_a_cut_restores_the_rope(rope: Rope, at: Size, offcut: Length) {
+  require rope.can_cut(at, offcut)
+  claim cut_and_undone(rope, at, offcut) == rope
+}
+
+fn cut_and_undone(rope: Rope, at: Size, offcut: Length) -> Rope? {
+  require rope.can_cut(at, offcut)
+
+  var changed = rope
+  changed.cut(at, offcut)
+  if not changed.can_undo_cut() { return none }
+  changed.undo_cut()
+  changed
+}
