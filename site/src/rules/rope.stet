@@ -1,7 +1,7 @@
 // One rope that went underground, and the pieces that it has been cut into.
 import json { Json }
 import ./length { Length, Metres }
-import ./place { Place }
+import ./place { Place, Zone }
 
 pub table Colour | label: Str | paint: Literal {
   red            | "Red"      | "#ff6b5e"
@@ -40,6 +40,17 @@ pub fn Rope.move(edit self, at: Size, to: Place) {
   require at < @pieces.size
 
   @pieces[at].place = to
+}
+
+pub fn Rope.move_all(edit self, from: Place, to: Place) {
+  for edit piece in @pieces {
+    if piece.place == from { piece.place = to }
+  }
+}
+
+// How much of this rope is in one zone, in tenths of a metre.
+pub fn Rope.tenths_in(self, zone: Zone) -> Int {
+  @pieces.sum(piece => if piece.place.zone() == zone { piece.length.units } else { 0 })
 }
 
 // A cut has to leave some rope on both sides of the knife.

@@ -1,0 +1,95 @@
+// All the rope and hardware on a trip, and where each piece of it is.
+import json { Json }
+import ./length { Length, Metres }
+import ./place { Place, Zone }
+import ./rope { Colour, Rope }
+
+pub table Kind | one: Str    | many: Str    | title: Str {
+  anchor       | "anchor"    | "anchors"    | "Anchors"
+  sling        | "sling"     | "slings"     | "Slings"
+  carabiner    | "carabiner" | "carabiners" | "Carabiners"
+}
+
+pub Kind is Json
+
+pub data Item { kind: Kind, place: Place }
+pub Item is Json
+
+pub data PieceId { rope: Size, piece: Size }
+
+// A piece of rope as the rigger knows it, which is by its colour and its length.
+pub data Line { key id: PieceId, colour: Colour, length: Length, place: Place }
+
+pub data Gear { ropes: List<Rope> = [], items: List<Item> = [] }
+pub Gear is Json
+
+pub fn Gear.count(self, kind: Kind, place: Place) -> Size {
+  @items.count(item => item.kind == kind and item.place == place)
+}
+
+pub fn Gear.count_in(self, kind: Kind, zone: Zone) -> Size {
+  @items.count(item => item.kind == kind and item.place.zone() == zone)
+}
+
+pub fn Gear.total(self, kind: Kind) -> Size { @items.count(item => item.kind == kind) }
+
+pub fn Gear.metres_in(self, zone: Zone) -> Metres {
+  Metres.units(@ropes.sum(rope => rope.tenths_in(zone)))
+}
+
+// This goes by the ropes' lengths as they were packed, and not by their pieces.
+pub fn Gear.total_metres(self) -> Metres { Metres.units(@ropes.sum(rope => rope.length.units)) }
+
+pub fn Gear.line(self, id: PieceId) -> Line? {
+  rope = try @ropes.get(id.rope)
+  piece = try rope.pieces.get(id.piece)
+  Line { id, colour: rope.colour, length: piece.length, place: piece.place }
+}
+
+// The pieces of rope in one place, longest first.
+pub fn Gear.lines_at(self, place: Place) -> List<Line> {
+  var lines = List<Line>()
+  for rope_at, rope in @ropes {
+    for piece_at, piece in rope.pieces {
+      if piece.place != place { continue }
+      id = PieceId { rope: rope_at, piece: piece_at }
+      lines.push(Line { id, colour: rope.colour, length: piece.length, place })
+    }
+  }
+
+  lines.sorted_by(line => -line.length.units)
+}
+
+pub fn Gear.has_nothing_at(self, place: Place) -> Bool {
+  @items.all(item => item.place != place)
+    and @ropes.all(rope => rope.pieces.all(piece => piece.place != place))
+}
+
+pub fn Gear.move_item(edit self, kind: Kind, from: Place, to: Place) {
+  require @count(kind, from) > 0 and from != to
+  claim @count(kind, from) == old @count(kind, from) - 1
+  claim @count(kind, to) == old @count(kind, to) + 1
+  claim every other: Kind { @total(other) == old @total(other) }
+
+  at = @items.find(Item { kind, place: from }) else panic("it was counted there")
+  @items[at].place = to
+}
+
+pub fn Gear.move_all(edit self, from: Place, to: Place) {
+  claim from == to or @has_nothing_at(from)
+  claim every kind: Kind { @total(kind) == old @total(kind) }
+  claim @total_metres() == old @total_metres()
+
+  for edit item in @items {
+    if item.place == from { item.place = to }
+  }
+
+  for edit rope in @ropes { rope.move_all(from, to) }
+}
+
+// Makes the bags hold just this many, and leaves alone any that are in the cave.
+pub fn Gear.pack(edit self, kind: Kind, count: Size) {
+  bagged = Item { kind, place: :bags }
+  @items.retain(item => item != bagged)
+  @items.grow_by(count, bagged)
+}
