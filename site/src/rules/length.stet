@@ -2,11 +2,11 @@
 
 pub type Metres = Decimal(1)
 
-// The length of a rope, or the depth of a pitch.
-pub type Length = Metres where it > 0.0
+// The length of a rope, or the depth of a pitch. No known shaft is anywhere near the limit.
+pub type Length = Metres where 0.0 < it <= 999.9
 
 // The rope that a rigger sets aside for the knots on one drop.
-pub type Allowance = Metres where it >= 0.0
+pub type Allowance = Metres where 0.0 <= it <= 999.9
 
 // Gives "38" or "38.5", since a tenth of zero is only more to read.
 pub fn figure(length: Metres) -> Text {
