@@ -65,6 +65,12 @@ pub fn Gear.has_nothing_at(self, place: Place) -> Bool {
     and @ropes.all(rope => rope.pieces.all(piece => piece.place != place))
 }
 
+// Whether a cave with this many pitches has a place for everything.
+pub fn Gear.fits(self, pitch_count: Int) -> Bool {
+  @items.all(item => item.place.is_among(pitch_count))
+    and @ropes.all(rope => rope.pieces.all(piece => piece.place.is_among(pitch_count)))
+}
+
 pub fn Gear.move_item(edit self, kind: Kind, from: Place, to: Place) {
   require @count(kind, from) > 0 and from != to
   claim @count(kind, from) == old @count(kind, from) - 1

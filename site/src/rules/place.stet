@@ -17,9 +17,9 @@ pub fn Place.zone(self) -> Zone {
   }
 }
 
-pub fn Place.pitch(self) -> Size? {
+pub fn Place.is_among(self, pitch_count: Int) -> Bool {
   match self {
-    :rigged(pitch) | :left(pitch) => pitch
-    :bags | :written_off => none
+    :rigged(pitch) | :left(pitch) => pitch < pitch_count
+    :bags | :written_off => true
   }
 }

@@ -1,0 +1,110 @@
+// One day's trip, from packing the bags to the closing summary.
+import json { Json }
+import ./gear { Gear, Kind }
+import ./length { Allowance }
+import ./place { Place }
+import ./rope { Rope }
+import ./step { Pitch, Step }
+
+pub type Stage = packing | going_down
+pub Stage is Json
+
+pub type Trip {
+  pub readonly cave: Text,
+  pub readonly stage: Stage,
+  pub readonly allowance: Allowance,
+  pub readonly gear: Gear,
+  pub readonly pitches: List<Pitch>,
+  // The pitch that the rigger is at.
+  pub readonly at: Size,
+}
+  claim @at < @pitches.size
+  // No gear is on a pitch that doesn't exist, where nobody would be shown it.
+  claim @gear.fits(@pitches.size)
+
+pub Trip is Json
+
+pub fn Trip.new(cave: Str, allowance: Allowance) -> Trip {
+  Trip { cave, stage: :packing, allowance, gear: Gear {}, pitches: [Pitch {}], at: 0 }
+}
+
+pub fn Trip.is_underground(self) -> Bool { @stage is :going_down }
+
+// Whether nothing at all has been recorded for the deepest pitch.
+fn Trip.ends_blank(self) -> Bool {
+  last = @pitches.size - 1
+  @pitches[last] == Pitch {}
+    and @gear.has_nothing_at(:rigged(last))
+    and @gear.has_nothing_at(:left(last))
+}
+
+fn Trip.allows_move(self, from: Place, to: Place) -> Bool {
+  if not @is_underground() or from == to { return false }
+
+  match to {
+    :bags | :written_off => true
+    :rigged(pitch) => pitch < @pitches.size and from == :bags
+    :left(_) => false
+  }
+}
+
+pub fn Trip.allows(self, step: Step) -> Bool {
+  match step {
+    :name_cave(_) | :pack_rope(_, _) | :pack_hardware(_, _) | :go_down => @stage == :packing
+    :unpack_rope(at) => @stage == :packing
+      and @gear.ropes.get(at) is some(rope)
+      and rope.pieces.all(piece => piece.place == :bags)
+    :set_allowance(_) => true
+    :move_item(kind, from, to) => @gear.count(kind, from) > 0 and @allows_move(from, to)
+    :move_line(id, to) => @gear.line(id) is some(line) and @allows_move(line.place, to)
+    :cut(id, offcut) => @is_underground()
+      and @gear.ropes.get(id.rope) is some(rope)
+      and rope.can_cut(id.piece, offcut)
+    :undo_cut(at) => @is_underground() and @gear.ropes.get(at) is some(rope) and rope.can_undo_cut()
+    :add_pitch => @stage == :going_down and not @ends_blank()
+    :visit(pitch) | :describe_pitch(pitch, _) => pitch < @pitches.size
+  }
+}
+
+// This is the only way to change a trip. It returns false if the step isn't allowed.
+pub fn Trip.apply(edit self, step: Step) -> Bool {
+  claim result == old @allows(step)
+  claim result or identical(self, old self)
+
+  // Once the bags are underground, no step changes how much went down.
+  claim if old @is_underground() {
+    @gear.total_metres() == old @gear.total_metres()
+      and every kind: Kind { @gear.total(kind) == old @gear.total(kind) }
+  }
+
+  // Nothing gets on to the pitches unless just as much comes out of the bags.
+  claim every kind: Kind {
+    gained = @gear.count_in(kind, :pitches) - old @gear.count_in(kind, :pitches)
+    gained <= 0 or gained == old @gear.count_in(kind, :bags) - @gear.count_in(kind, :bags)
+  }
+
+  if not @allows(step) { return false }
+
+  match step {
+    :name_cave(name) => @cave = name
+    :pack_rope(colour, length) => @gear.ropes.push(Rope(colour, length))
+    :unpack_rope(rope) => _ = @gear.ropes.remove(rope)
+    :pack_hardware(kind, count) => @gear.pack(kind, count)
+    :set_allowance(allowance) => @allowance = allowance
+    :go_down => @stage = :going_down
+    :move_item(kind, from, to) => @gear.move_item(kind, from, to)
+    :move_line(id, to) => @gear.ropes[id.rope].move(id.piece, to)
+    :cut(id, offcut) => @gear.ropes[id.rope].cut(id.piece, offcut)
+    :undo_cut(rope) => @gear.ropes[rope].undo_cut()
+    :add_pitch => @add_pitch()
+    :visit(pitch) => @at = pitch
+    :describe_pitch(pitch, details) => @pitches[pitch] = details
+  }
+
+  true
+}
+
+fn Trip.add_pitch(edit self) {
+  @pitches.push(Pitch {})
+  @at = @pitches.size - 1
+}

@@ -1,0 +1,58 @@
+import ./gear { PieceId }
+import ./sample
+
+const red = PieceId { rope: 0, piece: 0 }
+const red_offcut = PieceId { rope: 0, piece: 1 }
+
+fn after(steps: [Step]) -> Trip {
+  var trip = sample.trip()
+  for step in steps { expect trip.apply(step) }
+
+  trip
+}
+
+test "the kit can be changed only on the surface, and rigged only underground" {
+  packing: List<Step> = [:pack_rope(:white, 10.0), :unpack_rope(0), :pack_hardware(:sling, 9)]
+  rigging: List<Step> = [
+    :move_item(:sling, :bags, :rigged(0)),
+    :move_line(red, :rigged(0)),
+    :cut(red, 1.0),
+  ]
+  (above, below) = (after([]), after([:go_down]))
+  expect packing.all(step => above.allows(step) and not below.allows(step))
+  expect rigging.all(step => below.allows(step) and not above.allows(step))
+}
+
+test "a ninth sling can't be rigged from a bag of eight" {
+  var trip = after([:go_down])
+  for _ in 0..8 { expect trip.apply(:move_item(:sling, :bags, :rigged(0))) }
+  expect not trip.apply(:move_item(:sling, :bags, :rigged(0)))
+  expect trip.gear.count(:sling, :rigged(0)) == 8
+}
+
+test "a rope can't be rigged from another pitch, or once it's written off" {
+  var trip = after([:go_down, :move_line(red, :rigged(0)), :add_pitch])
+  expect not trip.allows(:move_line(red, :rigged(1)))
+  expect trip.apply(:move_line(red, :written_off))
+  expect not trip.allows(:move_line(red, :rigged(1)))
+  expect trip.apply(:move_line(red, :bags))
+  expect trip.allows(:move_line(red, :rigged(1))) and not trip.allows(:move_line(red, :rigged(2)))
+}
+
+test "undoing a cut keeps all that was counted since" {
+  start: List<Step> = [:go_down, :move_line(red, :rigged(0))]
+  since: List<Step> = [
+    :add_pitch,
+    :move_item(:anchor, :bags, :rigged(1)),
+    :cut(PieceId { rope: 1, piece: 0 }, 5.0),
+  ]
+  var trip = after(start + [:cut(red, 30.0)] + since)
+  expect trip.gear.line(red_offcut)?.length == 30.0
+  expect trip.apply(:undo_cut(0))
+  expect trip == after(start + since)
+}
+
+test "a pitch has to have something on it before the next is begun" {
+  expect not after([:go_down]).allows(:add_pitch)
+  expect after([:go_down, :describe_pitch(0, Pitch { depth: 4.0 }), :add_pitch]).at == 1
+}
