@@ -60,16 +60,18 @@ pub fn Gear.lines_at(self, place: Place) -> List<Line> {
   lines.sorted_by(line => -line.length.units)
 }
 
-pub fn Gear.has_nothing_at(self, place: Place) -> Bool {
-  @items.all(item => item.place != place)
-    and @ropes.all(rope => rope.pieces.all(piece => piece.place != place))
+fn Gear.is_all(self, holds: fn(Place) -> Bool) -> Bool {
+  @items.all(item => holds(item.place))
+    and @ropes.all(rope => rope.pieces.all(piece => holds(piece.place)))
 }
 
+pub fn Gear.has_nothing_at(self, place: Place) -> Bool { @is_all(other => other != place) }
+
+// Whether everything that was rigged has been bagged, written off or marked as left.
+pub fn Gear.is_all_counted(self) -> Bool { @is_all(place => place is not :rigged(_)) }
+
 // Whether a cave with this many pitches has a place for everything.
-pub fn Gear.fits(self, pitch_count: Int) -> Bool {
-  @items.all(item => item.place.is_among(pitch_count))
-    and @ropes.all(rope => rope.pieces.all(piece => piece.place.is_among(pitch_count)))
-}
+pub fn Gear.fits(self, pitch_count: Int) -> Bool { @is_all(place => place.is_among(pitch_count)) }
 
 pub fn Gear.move_item(edit self, kind: Kind, from: Place, to: Place) {
   require @count(kind, from) > 0 and from != to
@@ -98,4 +100,28 @@ pub fn Gear.pack(edit self, kind: Kind, count: Size) {
   bagged = Item { kind, place: :bags }
   @items.retain(item => item != bagged)
   @items.grow_by(count, bagged)
+}
+
+// What the next day's team starts with, which is everything that wasn't written off.
+pub fn Gear.next_morning(self) -> Gear {
+  claim every kind: Kind { result.count_in(kind, :bags) == @count_in(kind, :bags) }
+  claim every kind: Kind { result.count_in(kind, :pitches) == @count_in(kind, :pitches) }
+  claim every kind: Kind { result.count_in(kind, :written_off) == 0 }
+  claim result.metres_in(:bags) == @metres_in(:bags)
+  claim result.metres_in(:pitches) == @metres_in(:pitches)
+  claim result.metres_in(:written_off) == 0.0
+
+  var items = List<Item>()
+  for item in @items {
+    if item.place.next_morning() is some(place) { items.push(Item { ..item, place }) }
+  }
+
+  var ropes = List<Rope>()
+  for rope in @ropes {
+    invariant ropes.sum(kept => kept.tenths_in(:written_off)) == 0
+
+    ropes.append(rope.next_morning())
+  }
+
+  Gear { ropes, items }
 }

@@ -17,9 +17,23 @@ pub fn Place.zone(self) -> Zone {
   }
 }
 
-pub fn Place.is_among(self, pitch_count: Int) -> Bool {
+pub fn Place.pitch(self) -> Size? {
   match self {
-    :rigged(pitch) | :left(pitch) => pitch < pitch_count
-    :bags | :written_off => true
+    :rigged(pitch) | :left(pitch) => pitch
+    :bags | :written_off => none
+  }
+}
+
+pub fn Place.is_among(self, pitch_count: Int) -> Bool {
+  pitch = @pitch() else return true
+  pitch < pitch_count
+}
+
+// Gear that was left in place has to be counted again by the next team to come out past it.
+pub fn Place.next_morning(self) -> Place? {
+  match self {
+    :bags => :bags
+    :rigged(pitch) | :left(pitch) => :rigged(pitch)
+    :written_off => none
   }
 }

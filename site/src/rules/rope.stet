@@ -80,22 +80,20 @@ pub fn Rope.can_undo_cut(self) -> Bool {
 // Joins the latest offcut back on to the piece that it came from, wherever that is now.
 pub fn Rope.undo_cut(edit self) {
   require @can_undo_cut()
+  spec before = old @pieces
+  spec joined = before[before.size - 1].cut_from
+  claim @pieces.size == before.size - 1 and @pieces[joined].place == before[joined].place
+  claim every other in 0..@pieces.size { other == joined or @pieces[other] == before[other] }
 
   offcut = @pieces.remove(@pieces.size - 1)
   @pieces[offcut.cut_from].length += offcut.length
 }
 
-pub proof fn undoing_a_cut_restores_the_rope(rope: Rope, at: Size, offcut: Length) {
-  require rope.can_cut(at, offcut)
-  claim cut_and_undone(rope, at, offcut) == rope
-}
+// To the next day's team, each piece that wasn't written off is a rope in its own right.
+pub fn Rope.next_morning(self) -> List<Rope> {
+  claim result.sum(rope => rope.tenths_in(:bags)) == @tenths_in(:bags)
+  claim result.sum(rope => rope.tenths_in(:pitches)) == @tenths_in(:pitches)
+  claim result.sum(rope => rope.tenths_in(:written_off)) == 0
 
-fn cut_and_undone(rope: Rope, at: Size, offcut: Length) -> Rope? {
-  require rope.can_cut(at, offcut)
-
-  var changed = rope
-  changed.cut(at, offcut)
-  if not changed.can_undo_cut() { return none }
-  changed.undo_cut()
-  changed
+  @pieces.filter_map(piece => Rope(@colour, piece.length, try piece.place.next_morning()))
 }

@@ -27,3 +27,11 @@ pub type Step =
   | add_pitch
   | visit(pitch: Size)
   | describe_pitch(pitch: Size, details: Pitch)
+  // Coming out
+  | head_out
+  | rig_more
+  | move_rest(pitch: Size, to: Place)
+  | close
+  // Back on the surface
+  | reopen
+  | next_day

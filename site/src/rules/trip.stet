@@ -1,16 +1,17 @@
 // One day's trip, from packing the bags to the closing summary.
 import json { Json }
-import ./gear { Gear, Kind }
+import ./gear { Gear, Kind, PieceId }
 import ./length { Allowance }
 import ./place { Place }
 import ./rope { Rope }
 import ./step { Pitch, Step }
 
-pub type Stage = packing | going_down
+pub type Stage = packing | going_down | coming_out | closed
 pub Stage is Json
 
 pub type Trip {
   pub readonly cave: Text,
+  pub readonly day: Int,
   pub readonly stage: Stage,
   pub readonly allowance: Allowance,
   pub readonly gear: Gear,
@@ -21,14 +22,16 @@ pub type Trip {
   claim @at < @pitches.size
   // No gear is on a pitch that doesn't exist, where nobody would be shown it.
   claim @gear.fits(@pitches.size)
+  // The summary can't miss anything, since all that was rigged has been counted or marked.
+  claim @stage != :closed or @gear.is_all_counted()
 
 pub Trip is Json
 
 pub fn Trip.new(cave: Str, allowance: Allowance) -> Trip {
-  Trip { cave, stage: :packing, allowance, gear: Gear {}, pitches: [Pitch {}], at: 0 }
+  Trip { cave, day: 1, stage: :packing, allowance, gear: Gear {}, pitches: [Pitch {}], at: 0 }
 }
 
-pub fn Trip.is_underground(self) -> Bool { @stage is :going_down }
+pub fn Trip.is_underground(self) -> Bool { @stage is :going_down | :coming_out }
 
 // Whether nothing at all has been recorded for the deepest pitch.
 fn Trip.ends_blank(self) -> Bool {
@@ -43,8 +46,8 @@ fn Trip.allows_move(self, from: Place, to: Place) -> Bool {
 
   match to {
     :bags | :written_off => true
-    :rigged(pitch) => pitch < @pitches.size and from == :bags
-    :left(_) => false
+    :rigged(pitch) => pitch < @pitches.size and (from == :bags or from == :left(pitch))
+    :left(pitch) => @stage == :coming_out and from == :rigged(pitch)
   }
 }
 
@@ -63,6 +66,12 @@ pub fn Trip.allows(self, step: Step) -> Bool {
     :undo_cut(at) => @is_underground() and @gear.ropes.get(at) is some(rope) and rope.can_undo_cut()
     :add_pitch => @stage == :going_down and not @ends_blank()
     :visit(pitch) | :describe_pitch(pitch, _) => pitch < @pitches.size
+    :head_out => @stage == :going_down
+    :rig_more => @stage == :coming_out
+    :move_rest(pitch, to) =>
+      not @gear.has_nothing_at(:rigged(pitch)) and @allows_move(:rigged(pitch), to)
+    :close => @stage == :coming_out and @gear.is_all_counted()
+    :reopen | :next_day => @stage == :closed
   }
 }
 
@@ -83,6 +92,16 @@ pub fn Trip.apply(edit self, step: Step) -> Bool {
     gained <= 0 or gained == old @gear.count_in(kind, :bags) - @gear.count_in(kind, :bags)
   }
 
+  // A piece of rope that's on a pitch was there already, or else it was in the bags.
+  claim if old @is_underground() {
+    every id: PieceId {
+      if @gear.line(id) is some(now) and now.place.pitch() is some(pitch) {
+        (old @gear).line(id) is some(before)
+          and (before.place == :bags or before.place.pitch() == pitch)
+      }
+    }
+  }
+
   if not @allows(step) { return false }
 
   match step {
@@ -99,6 +118,18 @@ pub fn Trip.apply(edit self, step: Step) -> Bool {
     :add_pitch => @add_pitch()
     :visit(pitch) => @at = pitch
     :describe_pitch(pitch, details) => @pitches[pitch] = details
+    :head_out => @head_out()
+    :rig_more => @stage = :going_down
+    :move_rest(pitch, to) => @gear.move_all(:rigged(pitch), to)
+    :close => @stage = :closed
+    :reopen => @stage = :coming_out
+    :next_day => self = Trip {
+      ..self,
+      day: @day + 1,
+      stage: :packing,
+      gear: @gear.next_morning(),
+      at: 0,
+    }
   }
 
   true
@@ -107,4 +138,11 @@ pub fn Trip.apply(edit self, step: Step) -> Bool {
 fn Trip.add_pitch(edit self) {
   @pitches.push(Pitch {})
   @at = @pitches.size - 1
+}
+
+// A last pitch that she only looked down isn't kept.
+fn Trip.head_out(edit self) {
+  if @pitches.size > 1 and @ends_blank() { _ = @pitches.pop() }
+  @at = @pitches.size - 1
+  @stage = :coming_out
 }

@@ -56,3 +56,35 @@ test "a pitch has to have something on it before the next is begun" {
   expect not after([:go_down]).allows(:add_pitch)
   expect after([:go_down, :describe_pitch(0, Pitch { depth: 4.0 }), :add_pitch]).at == 1
 }
+
+const two_pitches: List<Step> = [
+  :go_down,
+  :move_line(red, :rigged(0)),
+  :cut(red, 30.0),
+  :move_item(:anchor, :bags, :rigged(0)),
+  :add_pitch,
+  :move_line(red_offcut, :rigged(1)),
+  :move_item(:sling, :bags, :rigged(1)),
+]
+
+test "the way out starts at the deepest pitch that has anything recorded" {
+  trip = after(two_pitches + [:add_pitch, :head_out])
+  expect trip.pitches.size == 2 and trip.at == 1
+  expect after([:go_down, :head_out]).pitches.size == 1
+}
+
+test "a trip can't be closed until every pitch has been counted" {
+  var trip = after(two_pitches + [:head_out, :move_rest(1, :bags), :move_line(red, :left(0))])
+  expect not trip.allows(:close)
+  expect trip.apply(:move_item(:anchor, :rigged(0), :left(0)))
+  expect trip.allows(:close)
+}
+
+test "the next day starts with what's hanging and what came out, less what was written off" {
+  out: List<Step> = [:head_out, :move_rest(1, :written_off), :move_rest(0, :left(0)), :close]
+  trip = after(two_pitches + out + [:next_day])
+  expect trip.day == 2 and trip.gear.total_metres() == 167.0 and trip.gear.total(:sling) == 7
+  expect trip.gear.lines_at(:rigged(0)).map(line => line.length) == [50.0]
+  expect trip.gear.count(:anchor, :rigged(0)) == 1 and trip.gear.count(:anchor, :bags) == 23
+  expect not trip.allows(:unpack_rope(0)) and trip.allows(:unpack_rope(1))
+}
