@@ -1,8 +1,9 @@
 <!doctype html>
-<html lang="en">
+<html lang="en" class="dark">
 <head>
   <meta charset="utf-8">
   <meta name="viewport" content="width=device-width, initial-scale=1">
+  <meta name="description" content="A tally of the rope and hardware that a caving team rigs on the way down, and counts back on the way out.">
   <title>Rope Left in the Bags</title>
   %SCRIPTS%
   %STYLES%

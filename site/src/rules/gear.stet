@@ -1,6 +1,6 @@
 // All the rope and hardware on a trip, and where each piece of it is.
 import json { Json }
-import ./length { Length, Metres }
+import ./length { Length, Metres, in_metres }
 import ./place { Place, Zone }
 import ./rope { Colour, Rope }
 
@@ -19,6 +19,8 @@ pub data PieceId { rope: Size, piece: Size }
 
 // A piece of rope as the rigger knows it, which is by its colour and its length.
 pub data Line { key id: PieceId, colour: Colour, length: Length, place: Place }
+
+pub fn Line.name(self) -> Text { "{@colour.label} {in_metres(@length)}" }
 
 pub data Gear { ropes: List<Rope> = [], items: List<Item> = [] }
 pub Gear is Json
