@@ -78,3 +78,15 @@ input, textarea {
   background: #000;
   font-size: 1.125rem;
 }
+
+/* A button that shows a value, and opens the keypad to change it. */
+button.setting { justify-content: space-between; font-weight: 400; }
+button.setting b { font-size: 1.375rem; }
+
+/* What a typed number would do. It keeps its height, so that the keys stay put under the thumb. */
+.outcome { min-height: 2lh; color: var(--dim); text-align: center; }
+.outcome.refused { color: var(--alarm); }
+
+button.numeral { flex-direction: column; gap: 0.1rem; padding: 0.6rem 0; }
+button.numeral b { font-size: min(15vw, 4.25rem); font-weight: 800; line-height: 1; }
+button.numeral .caption { letter-spacing: 0.04em; }

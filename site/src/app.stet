@@ -1,8 +1,7 @@
-import ./parts/deepest { DeepestDrop }
-import ./session
+import ./screens/packing { Packing }
 
 view Page() {
   <div class="frame dark">
-    <DeepestDrop trip={session.trip}/>
+    <Packing/>
   </div>
 }

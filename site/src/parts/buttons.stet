@@ -1,0 +1,21 @@
+// Buttons that resist stray taps.
+import ../rules/taps { Tap }
+
+// All the buttons share this, since a bounce can land on one that the first tap has just uncovered.
+var last_tap: Tap? = none
+
+fn accepts(event: PointerEvent) -> Bool {
+  is_from_keyboard = event.click_count == 0
+  if is_from_keyboard { return true }
+
+  tap = Tap { x: event.client_x, y: event.client_y, ms: event.time_stamp }
+  if @last_tap is some(earlier) and tap.is_bounce_of(earlier) { return false }
+  @last_tap = tap
+  true
+}
+
+pub view Button(on.tap, children: view(), ...button) {
+  <button type="button" on.click={if accepts(event) { on.tap() }} ...>
+    children()
+  </button>
+}

@@ -1,0 +1,13 @@
+.panel {
+  width: min(100%, 30rem);
+  max-height: 96dvh;
+  margin-inline: auto;
+  padding: 1rem 0.75rem;
+  border: 1px solid var(--edge);
+  background: #0d0c0a;
+  color: var(--chalk);
+}
+
+.panel::backdrop { background: #000c; }
+.contents { display: flex; flex-direction: column; gap: 0.75rem; }
+h2 { font-size: 1.25rem; outline: none; overflow-wrap: anywhere; }
