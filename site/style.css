@@ -90,3 +90,20 @@ button.setting b { font-size: 1.375rem; }
 button.numeral { flex-direction: column; gap: 0.1rem; padding: 0.6rem 0; }
 button.numeral b { font-size: min(15vw, 4.25rem); font-weight: 800; line-height: 1; }
 button.numeral .caption { letter-spacing: 0.04em; }
+
+/* The three counts on a pitch, which take up whatever height the phone has to spare. */
+.tallies { flex: 1; max-height: 20rem; }
+.tally { display: flex; flex-direction: column; gap: 0.375rem; }
+.tally button { min-height: 3rem; padding-inline: 0; }
+.tally .numeral { flex: 1; padding-block: 0.35rem; }
+.tally .numeral:disabled { background: none; opacity: 1; }
+.tally .numeral b { font-size: min(16vw, 9dvh, 4.5rem); }
+.does { color: var(--lamp); font-size: 0.875rem; }
+:disabled .does { color: var(--dim); }
+
+/* A numeral glows as it changes, which shows that the tap was taken. */
+@keyframes glow { from { color: var(--lamp); } }
+.tally b { animation: glow 0.6s ease-in; }
+
+.actions { display: flex; gap: 0.5rem; min-height: 3.75rem; }
+.actions > button { flex: 1; padding-inline: 0.25rem; }

@@ -1,7 +1,14 @@
+import widgets/dialog
+import ./parts/top_bar { TopBar }
 import ./screens/packing { Packing }
+import ./screens/underground { Underground }
+import ./session
 
 view Page() {
-  <div class="frame dark">
-    <Packing/>
+  // The key closes any open sheet when another tab changes the trip that it was about.
+  <div class="frame dark" key={session.outside_changes}>
+    <TopBar/>
+    if session.trip.is_underground() { <Underground/> } else { <Packing/> }
   </div>
+  <dialog.ConfirmDialog/>
 }

@@ -1,5 +1,5 @@
 // The steps that the page tests share.
-import test_tabs { BrowserTab, css, wait }
+import test_tabs { BrowserTab, css, open_tab, wait }
 
 // A deliberate tap, which comes long enough after the last one not to be a bounce.
 pub fn tap(tab: BrowserTab, target: Str, times: Int = 1) {
@@ -14,3 +14,28 @@ pub fn key_in(tab: BrowserTab, number: Str) {
 }
 
 pub fn drop(tab: BrowserTab) -> Text { tab.texts(css("main .drop")).join(" and ") }
+
+pub fn hold(tab: BrowserTab, target: Str) {
+  tab.hover(target)
+  tab.pointer_down()
+  wait(800ms)
+  tab.pointer_up()
+}
+
+pub fn open_underground() -> BrowserTab {
+  tab = open_tab("/")
+  tab.resize(390, 780)
+  hold(tab, "Go underground")
+  tab
+}
+
+// The three big numerals, for anchors, slings and carabiners.
+pub fn numerals(tab: BrowserTab) -> Text { tab.texts(css(".tally .numeral b")).join(" ") }
+
+pub fn in_bags(tab: BrowserTab) -> Text {
+  tab.texts(css(".tally .numeral small")).join(" ").replace(" in bags", "")
+}
+
+pub fn pitch_shown(tab: BrowserTab) -> Text { tab.texts(css(".pitch-heading h2 b")).join(" ") }
+
+pub fn news(tab: BrowserTab) -> Text { tab.texts(css(".news p")).join(" ") }

@@ -1,5 +1,7 @@
 // Buttons that resist stray taps.
+import ../rules/step { Step }
 import ../rules/taps { Tap }
+import ../session
 
 // All the buttons share this, since a bounce can land on one that the first tap has just uncovered.
 var last_tap: Tap? = none
@@ -18,4 +20,14 @@ pub view Button(on.tap, children: view(), ...button) {
   <button type="button" on.click={if accepts(event) { on.tap() }} ...>
     children()
   </button>
+}
+
+// A button that takes one step, and is disabled whenever the rules would refuse it.
+pub view StepButton(step: Step, on.done, children: view(), ...button) {
+  fn take_step() {
+    session.record(step)
+    on.done()
+  }
+
+  <Button disabled={not session.trip.allows(step)} on.tap={take_step()} ...>children()</Button>
 }

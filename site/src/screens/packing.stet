@@ -3,6 +3,7 @@ import icons { Icon }
 import ../parts/allowance { KnotAllowance }
 import ../parts/buttons { Button }
 import ../parts/deepest { DeepestDrop }
+import ../parts/hold { HoldStep }
 import ../parts/keypad { KeypadSheet }
 import ../parts/rope_tag { RopeTag }
 import ../rules/entry
@@ -29,6 +30,7 @@ pub view Packing() {
         for kind in Kind.all { <Hardware kind={kind}/> }
       </div>
     </section>
+    <HoldStep label="Go underground" step={:go_down} is_primary={true}/>
   </main>
 }
 

@@ -1,0 +1,66 @@
+import widgets/dialog
+import ../rules/step { Step }
+import ../session
+
+const hold_time = 700ms
+
+// A button for a large step, which has to be held down. A keyboard or a screen reader can't hold
+// it, so they're asked to confirm instead.
+pub view HoldButton(label: Str, is_primary: Bool = false, disabled: Bool = false, on.hold) {
+  var was_let_go = false
+
+  action hold() {
+    restart if running
+
+    @was_let_go = false
+    await sleep(hold_time)
+    await on.hold()
+  }
+
+  action ask() {
+    skip if running
+
+    if await dialog.confirm("{label}?", accept: "Yes") { await on.hold() }
+  }
+
+  fn let_go() {
+    if hold.running { @was_let_go = true }
+    hold.stop()
+  }
+
+  <button
+    type="button"
+    class="hold two-lines"
+    class.primary={is_primary}
+    class.holding={hold.running}
+    style.--hold-time="{hold_time.ms()}ms"
+    aria-label={label}
+    disabled={disabled}
+    on.pointerdown={if event.button == 0 and not disabled { hold() }}
+    on.pointermove={if not is_inside(event) { let_go() }}
+    on.pointerup={let_go()}
+    on.pointercancel={let_go()}
+    on.contextmenu={event.prevent_default()}
+    on.click={if event.click_count == 0 { ask() }}
+  >
+    <span>{label}</span>
+    <small>
+      if @was_let_go { "hold it longer" } else { "hold" }
+    </small>
+  </button>
+}
+
+fn is_inside(event: PointerEvent) -> Bool {
+  0.0 <= event.x <= event.width and 0.0 <= event.y <= event.height
+}
+
+pub view HoldStep(label: Str, step: Step, is_primary: Bool = false) {
+  // The key drops a hold if the button comes to mean another step partway through it.
+  <HoldButton
+    key={step}
+    label={label}
+    is_primary={is_primary}
+    disabled={not session.trip.allows(step)}
+    on.hold={session.record(step)}
+  />
+}

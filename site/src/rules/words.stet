@@ -1,0 +1,45 @@
+// How the page names places and steps.
+import ./length { in_metres }
+import ./place { Place }
+import ./step { Step }
+import ./trip { Trip }
+
+pub fn pitch_number(pitch: Size) -> Text { "P{pitch + 1}" }
+
+pub fn whereabouts(place: Place) -> Text {
+  match place {
+    :bags => "in the bags"
+    :rigged(pitch) => "on {pitch_number(pitch)}"
+    :left(pitch) => "staying on {pitch_number(pitch)}"
+    :written_off => "written off"
+  }
+}
+
+// Says what a step does, given the trip as it was just before.
+pub fn caption(trip: Trip, step: Step) -> Text {
+  require trip.allows(step)
+
+  ropes = trip.gear.ropes
+  match step {
+    :name_cave(_) => "Cave renamed"
+    :pack_rope(colour, length) => "{colour.label} {in_metres(length)} packed"
+    :unpack_rope(rope) => "{ropes[rope].colour.label} rope unpacked"
+    :pack_hardware(kind, count) => "{count.with_noun(kind.one, kind.many)} packed"
+    :set_allowance(allowance) => "{in_metres(allowance)} allowed for knots"
+    :go_down => "Went underground"
+    :move_item(kind, _, to) => "+1 {kind.one} {whereabouts(to)}"
+    :move_line(id, to) => "{ropes[id.rope].colour.label} rope {whereabouts(to)}"
+    :cut(id, offcut) => "{in_metres(offcut)} cut off the {ropes[id.rope].colour.name}"
+    :undo_cut(rope) => "{ropes[rope].colour.label} rope's cut undone"
+    :add_pitch => "{pitch_number(trip.pitches.size)} begun"
+    :visit(pitch) => "At {pitch_number(pitch)}"
+    :describe_pitch(pitch, _) => "{pitch_number(pitch)}'s details changed"
+    :head_out => "Headed out"
+    :rig_more => "Went back to rigging"
+    :move_rest(pitch, :left(_)) => "Rest of {pitch_number(pitch)} staying"
+    :move_rest(pitch, to) => "Rest of {pitch_number(pitch)} {whereabouts(to)}"
+    :close => "Trip closed"
+    :reopen => "Count reopened"
+    :next_day => "Day {trip.day + 1} begun"
+  }
+}
