@@ -107,3 +107,9 @@ button.numeral .caption { letter-spacing: 0.04em; }
 
 .actions { display: flex; gap: 0.5rem; min-height: 3.75rem; }
 .actions > button { flex: 1; padding-inline: 0.25rem; }
+
+button.rope { justify-content: space-between; font-size: 1.25rem; }
+button.rope small { font-size: 0.9375rem; text-align: end; }
+.rope-row { display: flex; gap: 0.375rem; }
+.rope-row > button { flex: none; min-width: var(--thumb); }
+.rope-row > .rope { flex: 1; min-width: 0; }

@@ -39,3 +39,16 @@ pub fn in_bags(tab: BrowserTab) -> Text {
 pub fn pitch_shown(tab: BrowserTab) -> Text { tab.texts(css(".pitch-heading h2 b")).join(" ") }
 
 pub fn news(tab: BrowserTab) -> Text { tab.texts(css(".news p")).join(" ") }
+
+pub fn rig_rope(tab: BrowserTab, name: Str) {
+  tap(tab, "Pick a rope")
+  tap(tab, "Rig {name}")
+}
+
+pub fn cut(tab: BrowserTab, name: Str, offcut: Str) {
+  tap(tab, "Cut {name}")
+  key_in(tab, offcut)
+  tap(tab, "Note the cut")
+}
+
+pub fn ropes_here(tab: BrowserTab) -> List<Text> { tab.texts(css(".rope-row > .rope")) }

@@ -62,6 +62,17 @@ pub fn Gear.lines_at(self, place: Place) -> List<Line> {
   lines.sorted_by(line => -line.length.units)
 }
 
+// These two give all that's hanging on a pitch, whether or not it's been marked as staying.
+pub fn Gear.lines_on(self, pitch: Size) -> List<Line> {
+  (@lines_at(:rigged(pitch)) + @lines_at(:left(pitch))).sorted_by(
+    line => (line.id.rope, line.id.piece)
+  )
+}
+
+pub fn Gear.count_on(self, kind: Kind, pitch: Size) -> Size {
+  @items.count(item => item.kind == kind and item.place.pitch() == pitch)
+}
+
 fn Gear.is_all(self, holds: fn(Place) -> Bool) -> Bool {
   @items.all(item => holds(item.place))
     and @ropes.all(rope => rope.pieces.all(piece => holds(piece.place)))

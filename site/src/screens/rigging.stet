@@ -4,8 +4,10 @@ import ../parts/hold { HoldStep }
 import ../rules/gear { Kind }
 import ../rules/words { pitch_number }
 import ../session
+import ./pitch_ropes { PitchRopes }
 
 pub view Rigging(pitch: Size) {
+  <PitchRopes pitch={pitch}/>
   <div class="across tallies">
     for kind in Kind.all { <Tally kind={kind} pitch={pitch}/> }
   </div>
@@ -25,7 +27,7 @@ view Tally(kind: Kind, pitch: Size) {
   live rigged = session.trip.gear.count(kind, :rigged(pitch))
 
   // Some may be marked as staying, if she has started out and then turned back down.
-  live hanging = @rigged + session.trip.gear.count(kind, :left(pitch))
+  live hanging = session.trip.gear.count_on(kind, pitch)
   live in_bags = session.trip.gear.count(kind, :bags)
 
   <div

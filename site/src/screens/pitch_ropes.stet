@@ -1,0 +1,67 @@
+// Going down: the ropes on a pitch, and the choice of another from the bags.
+import icons { Icon }
+import ../parts/buttons { Button, StepButton }
+import ../parts/cut_sheet { CutSheet }
+import ../parts/rope_button { RopeButton }
+import ../parts/rope_tag { RopeTag }
+import ../parts/sheet { Sheet }
+import ../rules/gear { Line }
+import ../rules/length { in_metres }
+import ../rules/reach { reach }
+import ../rules/words { pitch_number }
+import ../session
+
+pub view PitchRopes(pitch: Size) {
+  var is_picking = false
+  live lines = session.trip.gear.lines_on(pitch)
+
+  <div class="group">
+    for at, line in @lines {
+      <div class="rope-row">
+        <RopeButton line={line}/>
+        <CutButton line={line}/>
+        if at == 0 {
+          <Button aria-label="Pick another rope" on.tap={@is_picking = true}>
+            <Icon name={icons.plus}/>
+          </Button>
+        }
+      </div>
+    }
+    if @lines.is_empty() {
+      <Button on.tap={@is_picking = true}><Icon name={icons.plus}/>"Pick a rope"</Button>
+    }
+  </div>
+  if @is_picking {
+    <RopePicker pitch={pitch} on.close={@is_picking = false}/>
+  }
+}
+
+view CutButton(line: Line) {
+  var is_cutting = false
+
+  <Button aria-label="Cut {line.name()}" on.tap={@is_cutting = true}>
+    <Icon name={icons.scissors}/>"Cut"
+  </Button>
+  if @is_cutting { <CutSheet line={line} on.close={@is_cutting = false}/> }
+}
+
+view RopePicker(pitch: Size, on.close) {
+  live lines = session.trip.gear.lines_at(:bags)
+
+  <Sheet title="Which rope is on {pitch_number(pitch)}?" on.close={on.close()}>
+    for line in @lines {
+      reached = reach(line.length, session.trip.allowance)
+      <StepButton
+        class="rope"
+        aria-label="Rig {line.name()}"
+        step={:move_line(line.id, :rigged(pitch))}
+        on.done={on.close()}
+      >
+        <RopeTag colour={line.colour}>{line.name()}</RopeTag>
+        <small>"reaches {in_metres(reached)}"</small>
+      </StepButton>
+    }
+    if @lines.is_empty() { <p class="hint">"There's no rope left in the bags."</p> }
+    <Button on.tap={on.close()}>"Cancel"</Button>
+  </Sheet>
+}

@@ -1,0 +1,60 @@
+import test_tabs { css }
+import ../thumbs {
+  cut, drop, hold, in_bags, key_in, numerals, open_underground, rig_rope, ropes_here, tap,
+}
+
+with test_tabs
+
+test "rigging a rope lowers the figure, and a long offcut raises it again" {
+  tab = open_underground()
+  rig_rope(tab, "Red 80 m")
+  expect drop(tab) == "52 m"
+  tap(tab, "Cut Red 80 m")
+  key_in(tab, "61.5")
+  expect tab.texts(css(".outcome")) == ["18.5 m on P1, and 61.5 m in the bags."]
+  tap(tab, "Note the cut")
+  expect drop(tab) == "58.5 m" and ropes_here(tab) == ["Red 18.5 m"]
+  tap(tab, "Pick another rope")
+  expect tab.texts(css("dialog .rope")) == [
+    "Red 61.5 m reaches 58.5 m",
+    "Blue 55 m reaches 52 m",
+    "Yellow 40 m reaches 37 m",
+    "Green 22 m reaches 19 m",
+  ]
+}
+
+test "the whole rope can't be cut off" {
+  tab = open_underground()
+  rig_rope(tab, "Green 22 m")
+  tap(tab, "Cut Green 22 m")
+  key_in(tab, "22")
+  expect tab.is_disabled("Note the cut") and tab.is_visible("It has to be less than 22 m.")
+  tab.press("escape")
+  expect ropes_here(tab) == ["Green 22 m"]
+}
+
+test "a cut can be undone long afterwards, and the other counts stay" {
+  tab = open_underground()
+  rig_rope(tab, "Red 80 m")
+  cut(tab, "Red 80 m", "60")
+  tap(tab, "Rig one anchor", times: 2)
+  tab.reload()
+  tap(tab, "Red 20 m")
+  expect tab.is_visible("20 m and 60 m become one 80 m rope, on P1.")
+  tap(tab, "Undo the last cut")
+  expect ropes_here(tab) == ["Red 80 m"] and tab.count(css("dialog")) == 0
+  expect (drop(tab), numerals(tab), in_bags(tab)) == ("52 m", "2 0 0", "22 8 30")
+}
+
+test "a cut can't be undone while its offcut is rigged" {
+  tab = open_underground()
+  rig_rope(tab, "Red 80 m")
+  cut(tab, "Red 80 m", "60")
+  hold(tab, "Next pitch")
+  rig_rope(tab, "Red 60 m")
+  tap(tab, "Red 60 m")
+  expect tab.is_disabled("Undo the last cut")
+  expect tab.is_visible("The 60 m offcut is on P2. Bag it first.")
+  tap(tab, "Put it back in the bags")
+  expect ropes_here(tab) == [] and drop(tab) == "57 m"
+}
