@@ -10,6 +10,7 @@
   --rock: #191714;
   --edge: #38332c;
   --alarm: #ff8a7a;
+  --font-size: 1rem;
   --radius: 14px;
   --thumb: 3.5rem;
 
@@ -34,7 +35,7 @@ small { color: var(--dim); font-size: 0.8125rem; font-weight: 400; }
   padding-inline: 0.75rem;
 }
 
-.screen { display: flex; flex: 1; flex-direction: column; gap: 1.5rem; padding-bottom: 1rem; }
+.screen { display: flex; flex: 1; flex-direction: column; gap: 1.25rem; }
 .group { display: flex; flex-direction: column; gap: 0.5rem; }
 .across { display: grid; grid-auto-columns: minmax(0, 1fr); grid-auto-flow: column; gap: 0.5rem; }
 .hint { color: var(--dim); }
@@ -80,7 +81,7 @@ input, textarea {
 }
 
 /* A button that shows a value, and opens the keypad to change it. */
-button.setting { justify-content: space-between; font-weight: 400; }
+button.setting { justify-content: space-between; font-weight: 400; overflow-wrap: anywhere; text-align: start; }
 button.setting b { font-size: 1.375rem; }
 
 /* What a typed number would do. It keeps its height, so that the keys stay put under the thumb. */
@@ -113,3 +114,4 @@ button.rope small { font-size: 0.9375rem; text-align: end; }
 .rope-row { display: flex; gap: 0.375rem; }
 .rope-row > button { flex: none; min-width: var(--thumb); }
 .rope-row > .rope { flex: 1; min-width: 0; }
+.pinned { position: sticky; bottom: 0; padding-block: 0.5rem; background: #000; }

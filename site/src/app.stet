@@ -6,7 +6,7 @@ import ./session
 
 view Page() {
   // The key closes any open sheet when another tab changes the trip that it was about.
-  <div class="frame dark" key={session.outside_changes}>
+  <div class="frame" key={session.outside_changes}>
     <TopBar/>
     if session.trip.is_underground() { <Underground/> } else { <Packing/> }
   </div>

@@ -23,10 +23,11 @@ pub live trip = @saved.value
 pub live can_undo = @history.can_undo()
 pub live can_redo = @history.can_redo()
 
+// A step that's refused, or that changes nothing, leaves nothing to undo.
 pub fn record(step: Step) {
   before = @saved.change(it => {
     unchanged = copy it
-    if it.apply(step) { some(unchanged) } else { none }
+    if it.apply(step) and it != unchanged { some(unchanged) } else { none }
   }) else return
 
   @history.record(Version { trip: before, caption: @caption })

@@ -11,3 +11,5 @@
 .panel::backdrop { background: #000c; }
 .contents { display: flex; flex-direction: column; gap: 0.75rem; }
 h2 { font-size: 1.25rem; outline: none; overflow-wrap: anywhere; }
+.contents :global(form) { display: flex; flex-direction: column; gap: 0.75rem; }
+.contents :global(form > button) { align-self: stretch; }

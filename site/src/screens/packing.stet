@@ -11,18 +11,17 @@ import ../rules/gear { Kind }
 import ../rules/rope { Colour }
 import ../rules/step { PackedCount }
 import ../session
+import ./cave_name
 
 pub view Packing() {
   <main class="screen">
+    <div class="group">
+      <cave_name.CaveName/>
+      <p class="hint">
+        "Match this to what's in your bags. Then tally it on to each pitch, and count it back out."
+      </p>
+    </div>
     <DeepestDrop trip={session.trip}/>
-    <label>
-      <span class="caption">"Cave"</span>
-      <input
-        maxlength="60"
-        value={session.trip.cave}
-        on.change={session.record(:name_cave(value.trim()))}
-      />
-    </label>
     <Ropes/>
     <section class="group">
       <h2 class="caption">"Hardware going down"</h2>
@@ -30,7 +29,9 @@ pub view Packing() {
         for kind in Kind.all { <Hardware kind={kind}/> }
       </div>
     </section>
-    <HoldStep label="Go underground" step={:go_down} is_primary={true}/>
+    <div class="actions pinned">
+      <HoldStep label="Go underground" step={:go_down} is_primary={true}/>
+    </div>
   </main>
 }
 

@@ -48,3 +48,14 @@ test "empty bags reach nowhere" {
   for name in ["Blue 55 m", "Green 22 m", "Red 80 m", "Yellow 40 m"] { tap(tab, "Unpack {name}") }
   expect tab.texts(css(".deepest p")) == ["0 m", "No rope in the bags"]
 }
+
+test "the cave's name is kept however its sheet is closed, unless it's blank" {
+  tab = open_tab("/")
+  tap(tab, "Rename the cave")
+  tab.type("Cave", " Sima Honda ")
+  tab.press("escape")
+  tap(tab, "Rename the cave")
+  tab.type("Cave", " ")
+  tab.press("enter")
+  expect tab.is_visible("Sima Honda, day 1")
+}
