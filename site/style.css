@@ -86,7 +86,7 @@ button.setting b { font-size: 1.375rem; }
 
 /* What a typed number would do. It keeps its height, so that the keys stay put under the thumb. */
 .outcome { min-height: 2lh; color: var(--dim); text-align: center; }
-.outcome.refused { color: var(--alarm); }
+.alarm { color: var(--alarm); }
 
 button.numeral { flex-direction: column; gap: 0.1rem; padding: 0.6rem 0; }
 button.numeral b { font-size: min(15vw, 4.25rem); font-weight: 800; line-height: 1; }

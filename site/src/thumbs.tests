@@ -52,3 +52,16 @@ pub fn cut(tab: BrowserTab, name: Str, offcut: Str) {
 }
 
 pub fn ropes_here(tab: BrowserTab) -> List<Text> { tab.texts(css(".rope-row > .rope")) }
+
+pub fn set_depth(tab: BrowserTab, depth: Str) {
+  tap(tab, css("button.depth"))
+  key_in(tab, depth)
+  tap(tab, "Set")
+}
+
+pub fn describe(tab: BrowserTab, name: Str, note: Str = "") {
+  tap(tab, css(".pitch-heading h2 button"))
+  tab.type("Name", name)
+  tab.type("Note for tomorrow's team", note)
+  tap(tab, "Done")
+}

@@ -23,7 +23,7 @@ pub view CutSheet(line: Line, on.close) {
         "{in_metres(line.length - offcut)} {whereabouts(line.place)}, "
         "and {in_metres(offcut)} in the bags."
       </p>
-      some(_) => <p class="outcome refused">"It has to be less than {in_metres(line.length)}."</p>
+      some(_) => <p class="outcome alarm">"It has to be less than {in_metres(line.length)}."</p>
     }
   </KeypadSheet>
 }

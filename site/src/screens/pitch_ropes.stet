@@ -58,7 +58,11 @@ view RopePicker(pitch: Size, on.close) {
         on.done={on.close()}
       >
         <RopeTag colour={line.colour}>{line.name()}</RopeTag>
-        <small>"reaches {in_metres(reached)}"</small>
+        if session.trip.pitches[pitch].depth is some(depth) and reached < depth {
+          <small class="alarm">"{in_metres(depth - reached)} short"</small>
+        } else {
+          <small>"reaches {in_metres(reached)}"</small>
+        }
       </StepButton>
     }
     if @lines.is_empty() { <p class="hint">"There's no rope left in the bags."</p> }

@@ -8,7 +8,7 @@ pub view Underground() {
   <main class="screen">
     <DeepestDrop trip={session.trip}/>
     <div class="pane">
-      <PitchHeading pitch={session.trip.at}/>
+      <PitchHeading pitch={session.trip.at} details={session.trip.pitches[session.trip.at]}/>
       <Rigging pitch={session.trip.at}/>
     </div>
   </main>
