@@ -65,3 +65,28 @@ pub fn describe(tab: BrowserTab, name: Str, note: Str = "") {
   tab.type("Note for tomorrow's team", note)
   tap(tab, "Done")
 }
+
+// Rigs three pitches, looks down a fourth, and heads out.
+//   P1  Red 30 m, cut from the 80   2 anchors, 3 carabiners
+//   P2  no rope                     1 sling
+//   P3  Blue 55 m                   4 anchors, 2 slings, 1 carabiner
+pub fn open_coming_out() -> BrowserTab {
+  tab = open_underground()
+  rig_rope(tab, "Red 80 m")
+  cut(tab, "Red 80 m", "50")
+  rig_hardware(tab, 2, 0, 3)
+  hold(tab, "Next pitch")
+  rig_hardware(tab, 0, 1, 0)
+  hold(tab, "Next pitch")
+  rig_rope(tab, "Blue 55 m")
+  rig_hardware(tab, 4, 2, 1)
+  hold(tab, "Next pitch")
+  hold(tab, "Head out")
+  tab
+}
+
+fn rig_hardware(tab: BrowserTab, anchors: Int, slings: Int, carabiners: Int) {
+  tap(tab, "Rig one anchor", times: anchors)
+  tap(tab, "Rig one sling", times: slings)
+  tap(tab, "Rig one carabiner", times: carabiners)
+}

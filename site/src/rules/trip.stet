@@ -33,6 +33,17 @@ pub fn Trip.new(cave: Str, allowance: Allowance) -> Trip {
 
 pub fn Trip.is_underground(self) -> Bool { @stage is :going_down | :coming_out }
 
+pub fn Trip.is_counted(self, pitch: Size) -> Bool { @gear.has_nothing_at(:rigged(pitch)) }
+
+// The way out takes the pitches in reverse, so this is the deepest that still has to be counted.
+pub fn Trip.next_to_count(self) -> Size? {
+  for pitch in reverse 0..@pitches.size {
+    if not @is_counted(pitch) { return pitch }
+  }
+
+  none
+}
+
 // Whether nothing at all has been recorded for the deepest pitch.
 fn Trip.ends_blank(self) -> Bool {
   last = @pitches.size - 1

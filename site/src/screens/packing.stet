@@ -11,12 +11,12 @@ import ../rules/gear { Kind }
 import ../rules/rope { Colour }
 import ../rules/step { PackedCount }
 import ../session
-import ./cave_name
+import ./cave_name { CaveName }
 
 pub view Packing() {
   <main class="screen">
     <div class="group">
-      <cave_name.CaveName/>
+      <CaveName/>
       <p class="hint">
         "Match this to what's in your bags. Then tally it on to each pitch, and count it back out."
       </p>
