@@ -13,10 +13,13 @@
   --font-size: 1rem;
   --radius: 14px;
   --thumb: 3.5rem;
+  --top-bar: clamp(3.25rem, 8.5dvh, 4.25rem);
 
   color-scheme: dark;
   /* A thumb that slips downward mustn't reload the page. */
   overscroll-behavior: none;
+  /* This keeps a focused control clear of the bar that's pinned to the bottom. */
+  scroll-padding-bottom: 5rem;
 }
 
 :root, body { background: #000; color: var(--chalk); }
@@ -36,6 +39,7 @@ small { color: var(--dim); font-size: 0.8125rem; font-weight: 400; }
 }
 
 .screen { display: flex; flex: 1; flex-direction: column; gap: 1.25rem; }
+.sections { display: flex; flex-direction: column; gap: 1.75rem; padding-block: 0.5rem; }
 .group { display: flex; flex-direction: column; gap: 0.5rem; }
 .across { display: grid; grid-auto-columns: minmax(0, 1fr); grid-auto-flow: column; gap: 0.5rem; }
 .hint { color: var(--dim); }
@@ -71,6 +75,7 @@ button {
 button:active:enabled { border-color: var(--lamp); }
 button:disabled { opacity: 0.4; }
 button.primary { border-color: var(--lamp); background: #2c1e08; color: var(--lamp); }
+.across > button { padding-inline: 0.25rem; }
 button.two-lines { flex-direction: column; gap: 0.1rem; }
 
 input, textarea {
@@ -115,3 +120,4 @@ button.rope small { font-size: 0.9375rem; text-align: end; }
 .rope-row > button { flex: none; min-width: var(--thumb); }
 .rope-row > .rope { flex: 1; min-width: 0; }
 .pinned { position: sticky; bottom: 0; padding-block: 0.5rem; background: #000; }
+.actions > .minor { flex: 0 0 4.75rem; color: var(--dim); font-size: 0.875rem; }

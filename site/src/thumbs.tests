@@ -90,3 +90,6 @@ fn rig_hardware(tab: BrowserTab, anchors: Int, slings: Int, carabiners: Int) {
   tap(tab, "Rig one sling", times: slings)
   tap(tab, "Rig one carabiner", times: carabiners)
 }
+
+// Each row is what's in the bags, on the pitches and written off, and then what went down.
+pub fn ledger_rows(tab: BrowserTab) -> List<Text> { tab.texts(css(".ledger tbody tr")) }

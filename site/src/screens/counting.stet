@@ -6,6 +6,7 @@ import ../parts/rope_button { RopeButton }
 import ../rules/gear { Kind, Line }
 import ../rules/words { pitch_number }
 import ../session
+import ./corrections { Corrections }
 
 pub view Counting(pitch: Size) {
   live lines = session.trip.gear.lines_on(pitch)
@@ -19,6 +20,7 @@ pub view Counting(pitch: Size) {
     for kind in Kind.all { <Tally kind={kind} pitch={pitch}/> }
   </div>
   <div class="actions">
+    <Corrections pitch={pitch}/>
     if not session.trip.is_counted(pitch) {
       <HoldStep label="Leave the rest" step={:move_rest(pitch, :left(pitch))}/>
       <HoldStep label="Bag the rest" step={:move_rest(pitch, :bags)}/>

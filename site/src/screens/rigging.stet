@@ -4,6 +4,7 @@ import ../parts/hold { HoldStep }
 import ../rules/gear { Kind }
 import ../rules/words { pitch_number }
 import ../session
+import ./corrections { Corrections }
 import ./pitch_ropes { PitchRopes }
 
 pub view Rigging(pitch: Size) {
@@ -12,6 +13,7 @@ pub view Rigging(pitch: Size) {
     for kind in Kind.all { <Tally kind={kind} pitch={pitch}/> }
   </div>
   <div class="actions">
+    <Corrections pitch={pitch}/>
     <HoldStep label="Head out" step={:head_out}/>
     if pitch + 1 < session.trip.pitches.size {
       <Button class="primary" on.tap={session.visit(pitch + 1)}>
