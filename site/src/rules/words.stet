@@ -1,7 +1,8 @@
 // How the page names places and steps.
+import ./gear { Kind }
 import ./length { in_metres }
 import ./place { Place }
-import ./step { Step }
+import ./step { Pitch, Step }
 import ./trip { Trip }
 
 pub fn pitch_number(pitch: Size) -> Text { "P{pitch + 1}" }
@@ -42,4 +43,17 @@ pub fn caption(trip: Trip, step: Step) -> Text {
     :reopen => "Count reopened"
     :next_day => "Day {trip.day + 1} begun"
   }
+}
+
+// Gives "P2 The Spout (24 m)", or as much of that as is known.
+pub fn pitch_title(pitch: Size, details: Pitch) -> Text {
+  var title = pitch_number(pitch)
+  if not details.name.is_empty() { title.add(" {details.name}") }
+  if details.depth is some(depth) { title.add(" ({in_metres(depth)})") }
+  title
+}
+
+// Lists counts such as "2 anchors", and leaves out the kinds that there are none of.
+pub fn hardware(count: fn(Kind) -> Size) -> List<Text> {
+  Kind.all.filter(kind => count(kind) > 0).map(kind => count(kind).with_noun(kind.one, kind.many))
 }

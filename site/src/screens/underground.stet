@@ -1,6 +1,9 @@
 // Underground, the deepest drop stays above whatever else she's doing.
 import widgets/tabs
+import ../parts/buttons { Button }
 import ../parts/deepest { DeepestDrop }
+import ../parts/topo { Topo }
+import ../rules/words { pitch_number }
 import ../session
 import ./bags { Bags }
 import ./counting { Counting }
@@ -10,6 +13,7 @@ import ./rigging { Rigging }
 table Pane | label: Str {
   pitch    | "Pitch"
   bags     | "Bags"
+  cave     | "Cave"
 }
 
 pub view Underground() {
@@ -21,6 +25,7 @@ pub view Underground() {
       match @pane {
         :pitch => <AtPitch pitch={session.trip.at}/>
         :bags => <Bags/>
+        :cave => <Cave on.choose={@pane = :pitch}/>
       }
     </tabs.Panel>
     <tabs.Tabs
@@ -43,4 +48,18 @@ view AtPitch(pitch: Size) {
   } else {
     <Counting pitch={pitch}/>
   }
+}
+
+view Cave(on.choose) {
+  fn go_to(pitch: Size) {
+    session.visit(pitch)
+    on.choose()
+  }
+
+  <h2 class="caption">"{session.trip.cave}, day {session.trip.day}"</h2>
+  <Topo trip={session.trip}>
+    view beside(pitch) {
+      <Button aria-label="Go to {pitch_number(pitch)}" on.tap={go_to(pitch)}>"Go"</Button>
+    }
+  </Topo>
 }

@@ -1,0 +1,59 @@
+// A rigging topo: the cave seen from the side, with what's hanging beside each pitch.
+import ../rules/gear { Line }
+import ../rules/sketch { Point }
+import ../rules/step { Pitch }
+import ../rules/trip { Trip }
+import ../rules/words
+import ./rope_tag { RopeTag }
+
+// `beside` draws anything else that belongs in a pitch's row.
+pub view Topo(trip: Trip, beside: view(Size)) {
+  <ol class="topo">
+    for pitch, details in trip.pitches key pitch {
+      lines = trip.gear.lines_on(pitch)
+      hardware = words.hardware(kind => trip.gear.count_on(kind, pitch))
+      <li style.min-height="{row_pixels(details)}px">
+        <Shaft pitch={pitch} lines={lines} has_hardware={not hardware.is_empty()}/>
+        <div class="hanging">
+          <h3>{words.pitch_title(pitch, details)}</h3>
+          for line in lines {
+            <p><RopeTag colour={line.colour}>{line.name()}</RopeTag></p>
+          }
+          if lines.is_empty() {
+            <p class="hint">
+              if hardware.is_empty() { "Nothing hanging" } else { "No rope" }
+            </p>
+          }
+          if not hardware.is_empty() { <p>{hardware.join(", ")}</p> }
+          if not details.note.is_empty() { <p class="note">{details.note}</p> }
+        </div>
+        beside(pitch)
+      </li>
+    }
+  </ol>
+}
+
+// A deeper pitch is drawn taller, though not to scale, since a short one needs room for its words.
+fn row_pixels(details: Pitch) -> Int { 80 + min((details.depth?.units else 100) / 5, 160) }
+
+view Shaft(pitch: Size, lines: [Line], has_hardware: Bool) {
+  walls = sketch.walls(pitch)
+
+  <svg
+    viewBox="0 0 100 100"
+    preserveAspectRatio="none"
+    aria-hidden="true"
+    class.mirrored={pitch % 2 == 1}
+  >
+    <polygon class="air" points={path(walls.outer + walls.inner.reversed())}/>
+    <polyline class="wall" points={path(walls.outer)}/>
+    <polyline class="wall" points={path(walls.inner)}/>
+    for at, line in lines {
+      x = 42 - 28 * (at + 1) / (lines.size + 1)
+      <polyline class="line" stroke={line.colour.paint} points="46,1 {x},9 {x},88"/>
+    }
+    if has_hardware { <line class="bolt" x1="46" y1="1" x2="46" y2="1.01"/> }
+  </svg>
+}
+
+fn path(points: [Point]) -> Text { points.map(point => "{point.x},{point.y}").join(" ") }
