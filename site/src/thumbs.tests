@@ -93,3 +93,20 @@ fn rig_hardware(tab: BrowserTab, anchors: Int, slings: Int, carabiners: Int) {
 
 // Each row is what's in the bags, on the pitches and written off, and then what went down.
 pub fn ledger_rows(tab: BrowserTab) -> List<Text> { tab.texts(css(".ledger tbody tr")) }
+
+// Goes on from `open_coming_out`. P3 is stripped, but for one anchor that's written off. P2 keeps
+// its sling, and P1 keeps all but one carabiner.
+pub fn open_closed() -> BrowserTab {
+  tab = open_coming_out()
+  tap(tab, "Lost or wrong?")
+  tap(tab, "Write off from P3: 1 anchor")
+  hold(tab, "Bag the rest")
+  tap(tab, "Up to P2")
+  tap(tab, "Leave one sling")
+  tap(tab, "Up to P1")
+  describe(tab, "The Spout", note: "Rub point at the lip")
+  tap(tab, "Bag one carabiner")
+  hold(tab, "Leave the rest")
+  hold(tab, "Close the trip")
+  tab
+}

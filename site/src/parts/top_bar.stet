@@ -3,7 +3,7 @@ import ../session
 import ./buttons { Button }
 
 pub view TopBar() {
-  <header>
+  <header id="top-bar">
     <div class="news">
       <h1 class.sr-only={not session.news.is_empty()}>"Rope Left in the Bags"</h1>
       <p role="status">{session.news}</p>

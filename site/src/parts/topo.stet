@@ -7,7 +7,7 @@ import ../rules/words
 import ./rope_tag { RopeTag }
 
 // `beside` draws anything else that belongs in a pitch's row.
-pub view Topo(trip: Trip, beside: view(Size)) {
+pub view Topo(trip: Trip, beside: view(Size) = view(_) {}) {
   <ol class="topo">
     for pitch, details in trip.pitches key pitch {
       lines = trip.gear.lines_on(pitch)
