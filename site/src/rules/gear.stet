@@ -115,6 +115,13 @@ pub fn Gear.pack(edit self, kind: Kind, count: Size) {
   @items.grow_by(count, bagged)
 }
 
+pub fn Gear.only_bags(self) -> Gear {
+  Gear {
+    ropes: @ropes.filter(rope => rope.is_bagged()),
+    items: @items.filter(item => item.place == :bags),
+  }
+}
+
 // What the next day's team starts with, which is everything that wasn't written off.
 pub fn Gear.next_morning(self) -> Gear {
   claim every kind: Kind { result.count_in(kind, :bags) == @count_in(kind, :bags) }

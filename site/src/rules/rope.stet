@@ -36,6 +36,8 @@ pub fn Rope.new(colour: Colour, length: Length, place: Place = :bags) -> Rope {
   Rope { colour, length, pieces: [Piece { length, place }] }
 }
 
+pub fn Rope.is_bagged(self) -> Bool { @pieces.all(piece => piece.place == :bags) }
+
 pub fn Rope.move(edit self, at: Size, to: Place) {
   require at < @pieces.size
 

@@ -18,6 +18,7 @@ pub type Step =
   | unpack_rope(rope: Size)
   | pack_hardware(kind: Kind, count: PackedCount)
   | set_allowance(allowance: Allowance)
+  | change_cave
   | go_down
   // Underground
   | move_item(kind: Kind, from: Place, to: Place)

@@ -64,10 +64,10 @@ fn Trip.allows_move(self, from: Place, to: Place) -> Bool {
 
 pub fn Trip.allows(self, step: Step) -> Bool {
   match step {
-    :name_cave(_) | :pack_rope(_, _) | :pack_hardware(_, _) | :go_down => @stage == :packing
-    :unpack_rope(at) => @stage == :packing
-      and @gear.ropes.get(at) is some(rope)
-      and rope.pieces.all(piece => piece.place == :bags)
+    :name_cave(_) | :pack_rope(_, _) | :pack_hardware(_, _) => @stage == :packing
+    :change_cave | :go_down => @stage == :packing
+    :unpack_rope(at) =>
+      @stage == :packing and @gear.ropes.get(at) is some(rope) and rope.is_bagged()
     :set_allowance(_) => true
     :move_item(kind, from, to) => @gear.count(kind, from) > 0 and @allows_move(from, to)
     :move_line(id, to) => @gear.line(id) is some(line) and @allows_move(line.place, to)
@@ -121,6 +121,7 @@ pub fn Trip.apply(edit self, step: Step) -> Bool {
     :unpack_rope(rope) => _ = @gear.ropes.remove(rope)
     :pack_hardware(kind, count) => @gear.pack(kind, count)
     :set_allowance(allowance) => @allowance = allowance
+    :change_cave => self = Trip { ..Trip("A new cave", @allowance), gear: @gear.only_bags() }
     :go_down => @stage = :going_down
     :move_item(kind, from, to) => @gear.move_item(kind, from, to)
     :move_line(id, to) => @gear.ropes[id.rope].move(id.piece, to)

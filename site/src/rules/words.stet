@@ -27,6 +27,7 @@ pub fn caption(trip: Trip, step: Step) -> Text {
     :unpack_rope(rope) => "{ropes[rope].colour.label} rope unpacked"
     :pack_hardware(kind, count) => "{count.with_noun(kind.one, kind.many)} packed"
     :set_allowance(allowance) => "{in_metres(allowance)} allowed for knots"
+    :change_cave => "Another cave begun"
     :go_down => "Went underground"
     :move_item(kind, _, to) => "+1 {kind.one} {whereabouts(to)}"
     :move_line(id, to) => "{ropes[id.rope].colour.label} rope {whereabouts(to)}"

@@ -6,6 +6,7 @@ import ../parts/deepest { DeepestDrop }
 import ../parts/hold { HoldStep }
 import ../parts/keypad { KeypadSheet }
 import ../parts/rope_tag { RopeTag }
+import ../parts/topo { Topo }
 import ../rules/entry
 import ../rules/gear { Kind }
 import ../rules/rope { Colour }
@@ -29,10 +30,22 @@ pub view Packing() {
         for kind in Kind.all { <Hardware kind={kind}/> }
       </div>
     </section>
+    if session.trip.day > 1 { <AlreadyRigged/> }
     <div class="actions pinned">
       <HoldStep label="Go underground" step={:go_down} is_primary={true}/>
     </div>
   </main>
+}
+
+view AlreadyRigged() {
+  <section class="group">
+    <h2 class="caption">"Already in the cave"</h2>
+    <Topo trip={session.trip}/>
+  </section>
+  <section class="group">
+    <HoldStep label="Start another cave" step={:change_cave}/>
+    <p class="hint">"That keeps the bags, and forgets these pitches and what's hanging on them."</p>
+  </section>
 }
 
 view Ropes() {

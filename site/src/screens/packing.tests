@@ -1,5 +1,5 @@
 import test_tabs { css, open_tab }
-import ../thumbs { drop, key_in, tap }
+import ../thumbs { drop, hold, key_in, ledger_rows, numerals, open_closed, ropes_here, tap }
 
 with test_tabs
 
@@ -58,4 +58,29 @@ test "the cave's name is kept however its sheet is closed, unless it's blank" {
   tab.type("Cave", " ")
   tab.press("enter")
   expect tab.is_visible("Sima Honda, day 1")
+}
+
+test "the next team starts with the bags that came out, and finds the rest where it was left" {
+  tab = open_closed()
+  hold(tab, "Pack for day 2")
+  expect tab.texts(css(".packed li")) == ["Blue 55 m", "Red 50 m", "Yellow 40 m", "Green 22 m"]
+  expect tab.count(css(".hanging")) == 3 and tab.bounding_box(css("#top-bar")).y == 0.0
+  tap(tab, "21 Anchors")
+  key_in(tab, "30")
+  tap(tab, "Set")
+  hold(tab, "Go underground")
+  expect ropes_here(tab) == ["Red 30 m"] and numerals(tab) == "2 0 2"
+  tap(tab, "Bags")
+  expect ledger_rows(tab)[..2] == ["Rope, m 167 30 0 197", "Anchors 30 2 0 32"]
+}
+
+test "another cave keeps only the bags" {
+  tab = open_closed()
+  hold(tab, "Pack for day 2")
+  hold(tab, "Start another cave")
+  expect tab.is_visible("A new cave, day 1")
+  hold(tab, "Go underground")
+  expect tab.is_disabled("Pitch below")
+  tap(tab, "Bags")
+  expect ledger_rows(tab)[..2] == ["Rope, m 167 0 0 167", "Anchors 21 0 0 21"]
 }
