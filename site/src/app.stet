@@ -1,6 +1,7 @@
 import widgets/dialog
 import widgets/toasts
 import ./parts/top_bar { TopBar }
+import ./screens/lock { LockButton, LockScreen }
 import ./screens/packing { Packing }
 import ./screens/summary { Summary }
 import ./screens/underground { Underground }
@@ -16,13 +17,16 @@ task scroll_to_top {
 view Page() {
   // The key closes any open sheet when another tab changes the trip that it was about.
   <div class="frame" key={session.outside_changes}>
-    <TopBar/>
+    <TopBar>
+      if session.trip.is_underground() { <LockButton/> }
+    </TopBar>
     match session.trip.stage {
       :packing => <Packing/>
       :going_down | :coming_out => <Underground/>
       :closed => <Summary/>
     }
   </div>
+  <LockScreen/>
   <dialog.ConfirmDialog/>
   <toasts.ToastList/>
 }

@@ -1,4 +1,5 @@
 // The trip that the page is showing. Every change to it is saved at once, and can be undone.
+import browser
 import storage
 import extra/undo
 import ./rules/sample
@@ -33,6 +34,12 @@ pub fn record(step: Step) {
   @history.record(Version { trip: before, caption: @caption })
   @caption = words.caption(before, step)
   @news = @caption
+  buzz()
+}
+
+// A numb thumb can't feel the glass, but a hand can feel this. Not every phone can do it.
+fn buzz() {
+  _ = navigator.vibrate(25) catch _ { false }
 }
 
 // Looking at another pitch isn't a step for Undo.

@@ -6,9 +6,16 @@ import ../session
 // All the buttons share this, since a bounce can land on one that the first tap has just uncovered.
 var last_tap: Tap? = none
 
+// A thumb is still down when its hold ends, and lifting it mustn't tap whatever is under it by
+// then.
+var is_lifting = false
+
+pub fn ignore_lift() { @is_lifting = true }
+
 fn accepts(event: PointerEvent) -> Bool {
   is_from_keyboard = event.click_count == 0
   if is_from_keyboard { return true }
+  if replace(edit @is_lifting, false) { return false }
 
   tap = Tap { x: event.client_x, y: event.client_y, ms: event.time_stamp }
   if @last_tap is some(earlier) and tap.is_bounce_of(earlier) { return false }
@@ -17,7 +24,12 @@ fn accepts(event: PointerEvent) -> Bool {
 }
 
 pub view Button(on.tap, children: view(), ...button) {
-  <button type="button" on.click={if accepts(event) { on.tap() }} ...>
+  <button
+    type="button"
+    on.pointerdown={@is_lifting = false}
+    on.click={if accepts(event) { on.tap() }}
+    ...
+  >
     children()
   </button>
 }

@@ -1,6 +1,7 @@
 import widgets/dialog
 import ../rules/step { Step }
 import ../session
+import ./buttons
 
 const hold_time = 700ms
 
@@ -14,6 +15,7 @@ pub view HoldButton(label: Str, is_primary: Bool = false, disabled: Bool = false
 
     @was_let_go = false
     await sleep(hold_time)
+    buttons.ignore_lift()
     await on.hold()
   }
 

@@ -39,6 +39,7 @@ test "a cut can be undone long afterwards, and the other counts stay" {
   cut(tab, "Red 80 m", "60")
   tap(tab, "Rig one anchor", times: 2)
   tab.reload()
+  hold(tab, "Unlock")
   tap(tab, "Red 20 m")
   expect tab.is_visible("20 m and 60 m become one 80 m rope, on P1.")
   tap(tab, "Undo the last cut")

@@ -15,6 +15,7 @@ test "each pitch keeps its own counts, and they all come out of the bags" {
   expect tab.is_disabled("Take back one carabiner")
   tap(tab, "Pitch above")
   tab.reload()
+  hold(tab, "Unlock")
   expect (pitch_shown(tab), numerals(tab)) == ("P1", "3 0 1")
   tap(tab, "Down to P2")
   expect numerals(tab) == "1 0 0"

@@ -1,0 +1,33 @@
+import test_tabs { css }
+import ../thumbs { hold, key_in, numerals, open_underground, rig_rope, ropes_here, tap }
+
+with test_tabs
+
+test "the lock covers the page and shows the bags, and only a hold opens it" {
+  tab = open_underground()
+  rig_rope(tab, "Red 80 m")
+  tap(tab, "Rig one sling")
+  tap(tab, "Lock")
+  expect tab.texts(css(".locked :is(.drop, li)"))
+    == ["52 m", "24 Anchors", "7 Slings", "30 Carabiners"]
+  tap(tab, "Unlock", times: 2)
+  for _ in 0..3 { tab.press("escape") }
+  expect tab.count(css(".locked:modal")) == 1
+  tab.reload()
+  hold(tab, "Unlock")
+  tap(tab, "Rig one sling")
+  expect numerals(tab) == "0 2 0"
+}
+
+test "putting the phone away locks it, and keeps a half-typed cut" {
+  tab = open_underground()
+  rig_rope(tab, "Red 80 m")
+  tap(tab, "Cut Red 80 m")
+  key_in(tab, "3")
+  tab.hide()
+  tab.show()
+  hold(tab, "Unlock")
+  key_in(tab, "5")
+  tap(tab, "Note the cut")
+  expect ropes_here(tab) == ["Red 45 m"]
+}
