@@ -1,11 +1,11 @@
 // The steps that the page tests share.
 import test_tabs { BrowserTab, css, open_tab, wait }
 
-// A deliberate tap, which comes long enough after the last one not to be a bounce.
+// A deliberate tap, with a pause so that the next isn't a bounce.
 pub fn tap(tab: BrowserTab, target: Str, times: Int = 1) {
   for _ in 0..times {
-    wait(250ms)
     tab.click(target)
+    wait(250ms)
   }
 }
 

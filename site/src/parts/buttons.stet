@@ -1,6 +1,6 @@
 // Buttons that resist stray taps.
 import ../rules/step { Step }
-import ../rules/taps { Tap }
+import ../rules/taps { Tap, bounce_time }
 import ../session
 
 // All the buttons share this, since a bounce can land on one that the first tap has just uncovered.
@@ -12,6 +12,15 @@ var is_lifting = false
 
 pub fn ignore_lift() { @is_lifting = true }
 
+action settle() {
+  restart if running
+
+  await sleep(bounce_time)
+}
+
+// A bounce can also land on a sheet's backdrop or on a tab, which aren't these buttons.
+pub live is_settling = settle.running
+
 fn accepts(event: PointerEvent) -> Bool {
   is_from_keyboard = event.click_count == 0
   if is_from_keyboard { return true }
@@ -20,6 +29,7 @@ fn accepts(event: PointerEvent) -> Bool {
   tap = Tap { x: event.client_x, y: event.client_y, ms: event.time_stamp }
   if @last_tap is some(earlier) and tap.is_bounce_of(earlier) { return false }
   @last_tap = tap
+  settle()
   true
 }
 

@@ -34,7 +34,7 @@ pub view Underground() {
       aria-label="Show"
       items={Pane.all}
       selected={@pane}
-      on.select={@pane = value}
+      on.select={if not buttons.is_settling { @pane = value }}
     >
       view label(choice) { {choice.label} }
     </tabs.Tabs>
