@@ -29,6 +29,10 @@ h1, h2, h3, p, ul, ol { margin: 0; }
 ul, ol { padding: 0; list-style: none; }
 small { color: var(--dim); font-size: 0.8125rem; font-weight: 400; }
 
+@media (max-height: 44rem) {
+  :root { --thumb: 3rem; }
+}
+
 .frame {
   display: flex;
   flex-direction: column;
@@ -38,7 +42,7 @@ small { color: var(--dim); font-size: 0.8125rem; font-weight: 400; }
   padding-inline: 0.75rem;
 }
 
-.screen { display: flex; flex: 1; flex-direction: column; gap: 1.25rem; }
+.screen { display: flex; flex: 1; flex-direction: column; gap: 1rem; }
 .sections { display: flex; flex-direction: column; gap: 1.75rem; padding-block: 0.5rem; }
 .group { display: flex; flex-direction: column; gap: 0.5rem; }
 .across { display: grid; grid-auto-columns: minmax(0, 1fr); grid-auto-flow: column; gap: 0.5rem; }
@@ -75,7 +79,7 @@ button {
 button:active:enabled { border-color: var(--lamp); }
 button:disabled { opacity: 0.4; }
 button.primary { border-color: var(--lamp); background: #2c1e08; color: var(--lamp); }
-.across > button { padding-inline: 0.25rem; }
+.across > button:not(.setting) { padding-inline: 0.25rem; }
 button.two-lines { flex-direction: column; gap: 0.1rem; }
 
 input, textarea {
@@ -87,23 +91,23 @@ input, textarea {
 
 /* A button that shows a value, and opens the keypad to change it. */
 button.setting { justify-content: space-between; font-weight: 400; overflow-wrap: anywhere; text-align: start; }
-button.setting b { font-size: 1.375rem; }
+button.setting b { flex: none; font-size: 1.375rem; }
 
 /* What a typed number would do. It keeps its height, so that the keys stay put under the thumb. */
 .outcome { min-height: 2lh; color: var(--dim); text-align: center; }
 .alarm { color: var(--alarm); }
 
 button.numeral { flex-direction: column; gap: 0.1rem; padding: 0.6rem 0; }
-button.numeral b { font-size: min(15vw, 4.25rem); font-weight: 800; line-height: 1; }
+button.numeral b { font-size: 2.75rem; font-weight: 800; line-height: 1; }
 button.numeral .caption { letter-spacing: 0.04em; }
 
 /* The three counts on a pitch, which take up whatever height the phone has to spare. */
 .tallies { flex: 1; max-height: 20rem; }
 .tally { display: flex; flex-direction: column; gap: 0.375rem; }
-.tally button { min-height: 3rem; padding-inline: 0; }
+.tally button { min-height: 3rem; padding-inline: 0; font-size: min(4.6vw, 1.0625rem); }
 .tally .numeral { flex: 1; padding-block: 0.35rem; }
 .tally .numeral:disabled { background: none; opacity: 1; }
-.tally .numeral b { font-size: min(16vw, 9dvh, 4.5rem); }
+.tally .numeral b { font-size: clamp(2.5rem, 18dvh - 4rem, min(16vw, 4.5rem)); }
 .does { color: var(--lamp); font-size: 0.875rem; }
 :disabled .does { color: var(--dim); }
 
@@ -111,8 +115,8 @@ button.numeral .caption { letter-spacing: 0.04em; }
 @keyframes glow { from { color: var(--lamp); } }
 .tally b { animation: glow 0.6s ease-in; }
 
-.actions { display: flex; gap: 0.5rem; min-height: 3.75rem; }
-.actions > button { flex: 1; padding-inline: 0.25rem; }
+.actions { display: flex; flex: none; gap: 0.5rem; }
+.actions > button { flex: 1; padding-inline: 0.25rem; font-size: min(4.4vw, 1.0625rem); }
 
 button.rope { justify-content: space-between; font-size: 1.25rem; }
 button.rope small { font-size: 0.9375rem; text-align: end; }

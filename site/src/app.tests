@@ -1,5 +1,7 @@
 import test_tabs { css, open_tab }
 
+import ./thumbs { open_coming_out, tap }
+
 with test_tabs
 
 test "the figure is the longest rope less the knots, and the ropes are drawn to scale" {
@@ -9,4 +11,18 @@ test "the figure is the longest rope less the knots, and the ropes are drawn to 
     == "In the bags: Red 80 m, Blue 55 m, Yellow 40 m, Green 22 m"
   expect tab.attribute(css(".deepest g:nth-child(3) .knots"), "y2") == "50"
   expect tab.attribute(css(".deepest g:nth-child(3) .usable"), "y2") == "46.25"
+}
+
+test "a small phone shows a whole pitch at once, with the drop as its largest figure" {
+  tab = open_coming_out()
+  tab.resize(360, 640)
+  actions = tab.bounding_box(css(".actions"))
+  expect actions.y + actions.height <= tab.bounding_box(css(".panes")).y
+  expect tab.bounding_boxes(css("button")).all(box => box.width >= 44.0 and box.height >= 44.0)
+  largest = tab.bounding_box(css(".drop")).height
+  expect tab.bounding_boxes(css(".numeral b")).all(box => box.height * 1.5 < largest)
+  for pane in ["Bags", "Cave", "Pitch"] {
+    tap(tab, pane)
+    expect not tab.overflows_horizontally(css("html, .pane"))
+  }
 }

@@ -1,4 +1,4 @@
-.hold { position: relative; min-height: 3.75rem; overflow: hidden; touch-action: none; }
+.hold { position: relative; overflow: hidden; touch-action: none; }
 
 .hold::before {
   content: "";

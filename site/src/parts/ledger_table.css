@@ -2,3 +2,4 @@
 .ledger :global(:is(th, td)) { min-width: 0; padding: 0.5rem 0.25rem; background: none; }
 .ledger :global(th), .ledger :global(th *) { font-size: 0.8125rem; white-space: normal; }
 .ledger :global(td:last-child) { color: var(--lamp); font-weight: 700; }
+.ledger > :global(div) { margin-inline: 0; padding-inline: 0; }

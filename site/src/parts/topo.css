@@ -12,6 +12,7 @@ li {
 
 .hanging { display: grid; flex: 1; align-self: start; gap: 0.2rem; padding-block: 0.75rem; overflow-wrap: anywhere; }
 h3 { color: var(--lamp); font-size: 1.125rem; }
+.hanging p { display: flex; text-wrap: balance; }
 .note { color: var(--dim); font-style: italic; white-space: pre-line; }
 
 svg { position: absolute; top: 0; left: 0; width: var(--sketch); height: 100%; overflow: visible; }

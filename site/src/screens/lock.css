@@ -23,6 +23,5 @@
   padding: var(--top-bar) 0.75rem;
 }
 
-section { padding-inline: 0.25rem; }
 li { margin: 0; color: var(--dim); }
 b { display: block; color: var(--chalk); font-size: min(16vw, 4.25rem); font-weight: 800; line-height: 1; }

@@ -9,7 +9,7 @@
   border-radius: var(--radius);
 }
 
-.packed :global(button) { border: 0; background: none; color: var(--dim); }
+.packed :global(button) { min-height: 3rem; border: 0; background: none; color: var(--dim); }
 
 .colours { display: grid; grid-template-columns: repeat(4, 1fr); gap: 0.375rem; }
 .colours :global(button) { min-height: 2.75rem; padding: 0; font-size: 0.9375rem; }

@@ -66,8 +66,10 @@ view Ropes() {
         </li>
       }
     </ul>
-    <Button on.tap={@is_adding = true}><Icon name={icons.plus}/>"Pack a rope"</Button>
-    <KnotAllowance/>
+    <div class="across">
+      <Button on.tap={@is_adding = true}><Icon name={icons.plus}/>"Pack a rope"</Button>
+      <KnotAllowance/>
+    </div>
   </section>
   if @is_adding { <NewRopeSheet on.close={@is_adding = false}/> }
 }

@@ -9,7 +9,7 @@ h2 :global(svg) { color: var(--dim); }
 .pitch-heading h2 :global(button) {
   justify-content: start;
   width: 100%;
-  padding-inline: 0.25rem 0;
+  padding-inline: 0;
   border: 0;
   background: none;
 }

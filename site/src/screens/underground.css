@@ -1,4 +1,4 @@
-.screen { gap: clamp(0.5rem, 2dvh, 1.25rem); }
+.screen { gap: clamp(0.375rem, 5dvh - 1.5rem, 1.25rem); }
 .pane { display: flex; flex: 1; flex-direction: column; gap: clamp(0.375rem, 1.3dvh, 0.75rem); padding: 0; }
 
 /* Only the pane scrolls, so that the figure stays in sight, unless the window is too low for that. */
