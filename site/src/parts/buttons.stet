@@ -1,9 +1,8 @@
 // Buttons that resist stray taps.
 import ../rules/step { Step }
-import ../rules/taps { Tap, bounce_time }
+import ../rules/taps { Tap }
 import ../session
 
-// All the buttons share this, since a bounce can land on one that the first tap has just uncovered.
 var last_tap: Tap? = none
 
 // A thumb is still down when its hold ends, and lifting it mustn't tap whatever is under it by
@@ -11,15 +10,6 @@ var last_tap: Tap? = none
 var is_lifting = false
 
 pub fn ignore_lift() { @is_lifting = true }
-
-action settle() {
-  restart if running
-
-  await sleep(bounce_time)
-}
-
-// A bounce can also land on a sheet's backdrop or on a tab, which aren't these buttons.
-pub live is_settling = settle.running
 
 fn accepts(event: PointerEvent) -> Bool {
   is_from_keyboard = event.click_count == 0
@@ -29,7 +19,6 @@ fn accepts(event: PointerEvent) -> Bool {
   tap = Tap { x: event.client_x, y: event.client_y, ms: event.time_stamp }
   if @last_tap is some(earlier) and tap.is_bounce_of(earlier) { return false }
   @last_tap = tap
-  settle()
   true
 }
 

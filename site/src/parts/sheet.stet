@@ -1,14 +1,8 @@
 import widgets/dialog
-import ./buttons
 
 // A panel that comes up from the bottom of the screen, within reach of a thumb.
 pub view Sheet(title: Str, on.close, children: view()) {
-  <dialog.Sheet
-    side={:bottom}
-    class="panel"
-    aria-label={title}
-    on.close={if not buttons.is_settling { on.close() }}
-  >
+  <dialog.Sheet side={:bottom} class="panel" aria-label={title} on.close={on.close()}>
     <div class="contents">
       <h2 tabindex="-1" autofocus>{title}</h2>
       children()

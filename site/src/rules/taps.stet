@@ -1,7 +1,7 @@
 // A shivering thumb lands twice. The second touch is in the same spot, and sooner than anyone
 // counts.
 
-pub const bounce_time = 200ms
+const bounce_time = 200ms
 const thumb_pixels = 48.0
 
 pub data Tap { x: F64, y: F64, ms: F64 }

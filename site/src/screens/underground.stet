@@ -34,7 +34,7 @@ pub view Underground() {
       aria-label="Show"
       items={Pane.all}
       selected={@pane}
-      on.select={if not buttons.is_settling { @pane = value }}
+      on.select={@pane = value}
     >
       view label(choice) { {choice.label} }
     </tabs.Tabs>
