@@ -24,6 +24,7 @@ pub view Topo(trip: Trip, beside: view(Size) = view(_) {}) {
               if hardware.is_empty() { "Nothing hanging" } else { "No rope" }
             </p>
           }
+          if words.warning(trip, pitch) is some(warning) { <p class="alarm">{warning}</p> }
           if not hardware.is_empty() { <p>{hardware.join(", ")}</p> }
           if not details.note.is_empty() { <p class="note">{details.note}</p> }
         </div>

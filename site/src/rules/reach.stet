@@ -29,3 +29,10 @@ pub fn deepest_drop(gear: Gear, allowance: Allowance) -> Metres {
 
   deepest
 }
+
+// How far the ropes on a pitch stop above its floor. It's none if they reach, or if there are none.
+pub fn shortfall(gear: Gear, pitch: Size, depth: Length, allowance: Allowance) -> Metres? {
+  lines = gear.lines_on(pitch)
+  reached = Metres.units(lines.sum(line => reach(line.length, allowance).units))
+  if lines.is_empty() or reached >= depth { none } else { depth - reached }
+}

@@ -16,3 +16,9 @@ test "there's no drop with empty bags, or with a rope that would be all knots" {
   expect deepest_drop(Gear { ropes: [Rope(:red, 3.0)] }, 3.0) == 0.0
   expect deepest_drop(Gear { ropes: [Rope(:red, 2.0)] }, 3.0) == 0.0
 }
+
+test "each rope on a pitch needs its own knots" {
+  gear = Gear { ropes: [Rope(:red, 20.0, place: :rigged(0)), Rope(:blue, 10.0, place: :left(0))] }
+  expect shortfall(gear, 0, 24.0, 3.0) is none and shortfall(gear, 0, 24.5, 3.0) == 0.5
+  expect shortfall(gear, 1, 24.5, 3.0) is none
+}

@@ -2,6 +2,7 @@
 import ./gear { Kind }
 import ./length { in_metres }
 import ./place { Place }
+import ./reach
 import ./step { Pitch, Step }
 import ./trip { Trip }
 
@@ -57,4 +58,10 @@ pub fn pitch_title(pitch: Size, details: Pitch) -> Text {
 // Lists counts such as "2 anchors", and leaves out the kinds that there are none of.
 pub fn hardware(count: fn(Kind) -> Size) -> List<Text> {
   Kind.all.filter(kind => count(kind) > 0).map(kind => count(kind).with_noun(kind.one, kind.many))
+}
+
+// It says "may", since a pitch's depth is often a guess.
+pub fn warning(trip: Trip, pitch: Size) -> Text? {
+  short = try reach.shortfall(trip.gear, pitch, try trip.pitches[pitch].depth, trip.allowance)
+  "The rope may be {in_metres(short)} short."
 }

@@ -70,6 +70,7 @@ test "the next team starts with the bags that came out, and finds the rest where
   tap(tab, "Set")
   hold(tab, "Go underground")
   expect ropes_here(tab) == ["Red 30 m"] and numerals(tab) == "2 0 2"
+  expect tab.is_visible("Rub point at the lip")
   tap(tab, "Bags")
   expect ledger_rows(tab)[..2] == ["Rope, m 167 30 0 197", "Anchors 30 2 0 32"]
 }

@@ -13,3 +13,6 @@ h2 :global(svg) { color: var(--dim); }
   border: 0;
   background: none;
 }
+
+p { line-height: 1.2; }
+.note { color: var(--dim); font-style: italic; overflow-wrap: anywhere; }

@@ -38,6 +38,8 @@ pub view PitchHeading(pitch: Size, details: Pitch) {
       <Icon name={icons.chevron_down}/>
     </Button>
   </div>
+  if not details.note.is_empty() { <p class="note">{details.note}</p> }
+  if words.warning(session.trip, pitch) is some(warning) { <p class="alarm">{warning}</p> }
   if @is_naming {
     <NoteSheet pitch={pitch} details={details} on.close={@is_naming = false}/>
   }

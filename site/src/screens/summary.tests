@@ -1,5 +1,7 @@
 import test_tabs { css }
-import ../thumbs { drop, hold, ledger_rows, open_closed, open_underground, tap }
+import ../thumbs {
+  cut, drop, hold, ledger_rows, open_closed, open_underground, rig_rope, set_depth, tap,
+}
 
 with test_tabs
 
@@ -52,4 +54,17 @@ test "a trip that rigs nothing can still be closed" {
   hold(tab, "Close the trip")
   expect tab.texts(css(".hanging")) == ["P1 Nothing hanging"] and drop(tab) == "77 m"
   expect tab.texts(css(".pile"))[1] == "Written off Nothing"
+}
+
+test "a rope that's cut too short for its pitch is flagged there, and in the summary" {
+  tab = open_underground()
+  set_depth(tab, "30")
+  rig_rope(tab, "Yellow 40 m")
+  expect tab.count(css(".alarm")) == 0
+  cut(tab, "Yellow 40 m", "9")
+  expect tab.texts(css(".alarm")) == ["The rope may be 2 m short."]
+  for button in ["Head out", "Leave the rest", "Close the trip"] { hold(tab, button) }
+  expect tab.texts(css(".hanging")) == ["P1 (30 m) Yellow 31 m The rope may be 2 m short."]
+  tap(tab, "Copy as text")
+  expect tab.copied()?.contains("P1 (30 m): Yellow 31 m\n  The rope may be 2 m short.\n") == true
 }
