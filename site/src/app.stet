@@ -1,3 +1,4 @@
+import site
 import widgets/dialog
 import widgets/toasts
 import ./parts/top_bar { TopBar }
@@ -6,6 +7,18 @@ import ./screens/packing { Packing }
 import ./screens/summary { Summary }
 import ./screens/underground { Underground }
 import ./session
+
+// There's no signal in a cave, so the page has to open without one.
+const config = site.Config {
+  base: "./",
+  offline: site.Offline { files: ["icon.png"] },
+  install: site.Install {
+    name: "Rope Left in the Bags",
+    short_name: "Rope Left",
+    icon: "icon.png",
+    theme_color: "#000000",
+  },
+}
 
 // Each stage's button is at the foot of its screen, and the next screen is read from the top.
 task scroll_to_top {
@@ -20,6 +33,11 @@ view Page() {
     <TopBar>
       if session.trip.is_underground() { <LockButton/> }
     </TopBar>
+    if session.is_unreadable {
+      <p class="alarm" role="alert">
+        "The saved tally couldn't be read. This is the sample kit, and not yours."
+      </p>
+    }
     match session.trip.stage {
       :packing => <Packing/>
       :going_down | :coming_out => <Underground/>

@@ -1,6 +1,6 @@
 import test_tabs { css, open_tab }
 
-import ./thumbs { open_coming_out, tap }
+import ./thumbs { drop, numerals, open_coming_out, open_underground, tap }
 
 with test_tabs
 
@@ -25,4 +25,28 @@ test "a small phone shows a whole pitch at once, with the drop as its largest fi
     tap(tab, pane)
     expect not tab.overflows_horizontally(css("html, .pane"))
   }
+}
+
+test "a saved rope whose pieces don't add up isn't believed" {
+  tab = open_tab("/")
+  tap(tab, "Unpack Red 80 m")
+  saved = tab.stored(:unsent, "trip") else panic("it was just saved")
+  tab.store(:unsent, "trip", saved.replace(`[{"length":55`, `[{"length":95`))
+  tab.reload()
+  expect drop(tab) == "77 m" and tab.has_text(css(".alarm"), "couldn't be read")
+}
+
+test "the tally goes on when the phone's storage is full, and she's told" {
+  tab = open_underground()
+  tab.set_storage_full(true)
+  tap(tab, "Rig one anchor", times: 2)
+  expect numerals(tab) == "2 0 0"
+  expect tab.has_text(css("body"), "couldn't be saved")
+}
+
+test "a pocketful of random taps doesn't break the page" {
+  set_time_limit(120s)
+  tab = open_coming_out()
+  tab.run_random_steps(60)
+  expect tab.count(css("main .drop")) == 1
 }

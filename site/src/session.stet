@@ -21,6 +21,7 @@ pub var news = ""
 pub var outside_changes = 0
 
 pub live trip = @saved.value
+pub live is_unreadable = @saved.is_unreadable
 pub live can_undo = @history.can_undo()
 pub live can_redo = @history.can_redo()
 
