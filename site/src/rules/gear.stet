@@ -116,6 +116,8 @@ pub fn Gear.pack(edit self, kind: Kind, count: Size) {
 }
 
 pub fn Gear.only_bags(self) -> Gear {
+  claim result.fits(0)
+
   Gear {
     ropes: @ropes.filter(rope => rope.is_bagged()),
     items: @items.filter(item => item.place == :bags),

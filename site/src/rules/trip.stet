@@ -63,6 +63,11 @@ fn Trip.allows_move(self, from: Place, to: Place) -> Bool {
 }
 
 pub fn Trip.allows(self, step: Step) -> Bool {
+  // Whatever the bags do hold can be rigged.
+  claim if @is_underground() and step is :move_item(kind, :bags, :rigged(pitch)) {
+    result == (@gear.count(kind, :bags) > 0 and pitch < @pitches.size)
+  }
+
   match step {
     :name_cave(_) | :pack_rope(_, _) | :pack_hardware(_, _) => @stage == :packing
     :change_cave | :go_down => @stage == :packing
@@ -91,8 +96,8 @@ pub fn Trip.apply(edit self, step: Step) -> Bool {
   claim result == old @allows(step)
   claim result or identical(self, old self)
 
-  // Once the bags are underground, no step changes how much went down.
-  claim if old @is_underground() {
+  // From going underground until the next day's packing, no step changes how much went down.
+  claim if @stage != :packing {
     @gear.total_metres() == old @gear.total_metres()
       and every kind: Kind { @gear.total(kind) == old @gear.total(kind) }
   }
