@@ -20,7 +20,17 @@ pub view KeypadSheet(
     on.close()
   }
 
-  <Sheet title={title} on.close={on.close()}>
+  // A real keyboard works too. The focus moves so that Enter accepts the number.
+  fn type_key(key: Str) {
+    @typed = entry.with_key(@typed, key) else return
+    Window.focus("accept-number")
+  }
+
+  <Sheet
+    title={title}
+    on.close={on.close()}
+    on.keydown={if is_length or event.key != "." { type_key(event.key) }}
+  >
     <output class="typed" class.blank={@typed.is_empty()}>
       if @typed.is_empty() { "–" } else { {@typed} }
       if is_length { <span>" m"</span> }
@@ -44,7 +54,9 @@ pub view KeypadSheet(
     </div>
     <div class="across">
       <Button on.tap={on.close()}>"Cancel"</Button>
-      <Button class="primary" disabled={not can_accept} on.tap={finish()}>{accept}</Button>
+      <Button id="accept-number" class="primary" disabled={not can_accept} on.tap={finish()}>
+        {accept}
+      </Button>
     </div>
   </Sheet>
 }

@@ -13,6 +13,15 @@ pub fn with_point(typed: Str) -> Text {
 
 pub fn erased(typed: Str) -> Text { typed.first_bytes(max(typed.size - 1, 0)) }
 
+// `key` is the browser's name for a key. This is none if the keypad hasn't got it.
+pub fn with_key(typed: Str, key: Str) -> Text? {
+  match key {
+    "." => with_point(typed)
+    "Backspace" => erased(typed)
+    else => with_digit(typed, try key.to_int())
+  }
+}
+
 pub fn metres(typed: Str) -> Metres? { Metres.read(typed.strip_suffix(".") else typed) }
 
 pub fn length_of(typed: Str) -> Length? { Length.of(try metres(typed)) }

@@ -85,3 +85,10 @@ test "another cave keeps only the bags" {
   tap(tab, "Bags")
   expect ledger_rows(tab)[..2] == ["Rope, m 167 0 0 167", "Anchors 21 0 0 21"]
 }
+
+test "a number can be typed on a real keyboard" {
+  tab = open_tab("/")
+  tap(tab, "Allowance for knots 3 m")
+  for key in ["9", "backspace", "4", "x", ".", "5", "enter"] { tab.press(key) }
+  expect drop(tab) == "75.5 m"
+}
