@@ -43,3 +43,10 @@ test "lifting the thumb from a hold doesn't tap the button that has taken its pl
   tab.tap("Up to P2")
   expect pitch_shown(tab) == "P2"
 }
+
+test "a rope can be left by itself, and bagging the rest doesn't take it" {
+  tab = open_coming_out()
+  tap(tab, "Leave Blue 55 m")
+  hold(tab, "Bag the rest")
+  expect tab.is_visible("Staying: Blue 55 m") and drop(tab) == "47 m"
+}

@@ -1,4 +1,4 @@
-import test_tabs { css }
+import test_tabs { css, open_tab }
 import ../thumbs {
   cut, drop, hold, in_bags, key_in, numerals, open_underground, rig_rope, ropes_here, tap,
 }
@@ -58,4 +58,14 @@ test "a cut can't be undone while its offcut is rigged" {
   expect tab.is_visible("The 60 m offcut is on P2. Bag it first.")
   tap(tab, "Put it back in the bags")
   expect ropes_here(tab) == [] and drop(tab) == "57 m"
+}
+
+test "a sheet closes when another tab moves on, so that it can't rig the wrong pitch" {
+  first = open_underground()
+  tap(first, "Rig one anchor")
+  tap(first, "Pick a rope")
+  second = open_tab("/")
+  expect first.count(css("dialog")) == 1
+  hold(second, "Next pitch")
+  expect first.count(css("dialog")) == 0
 }
