@@ -64,7 +64,8 @@ by hand, and has no test.
 - Lengths are in tenths of a metre, up to 999.9 m.
 - A rope's cuts are undone latest first, and the joined rope is wherever the piece that it was cut
   from is now. That's refused while the offcut hangs on a pitch, since it would change that pitch's
-  count. The next day, each piece is a rope of its own.
+  count. An offcut that was written off does come back, as if the cut had never been made. The next
+  day, each piece is a rope of its own.
 - The kit can't be changed underground, except by undoing back to the packing. The allowance can.
 - A rope that seems too short for its pitch is flagged and not refused, since a depth is often a
   guess.
