@@ -1,6 +1,6 @@
 import test_tabs { css, open_tab }
 
-import ./thumbs { drop, numerals, open_coming_out, open_underground, tap }
+import ./thumbs { drop, hold, numerals, open_coming_out, open_underground, rig_rope, tap }
 
 with test_tabs
 
@@ -34,6 +34,18 @@ test "a saved rope whose pieces don't add up isn't believed" {
   tab.store(:unsent, "trip", saved.replace(`[{"length":55`, `[{"length":95`))
   tab.reload()
   expect drop(tab) == "77 m" and tab.has_text(css(".alarm"), "couldn't be read")
+}
+
+test "a saved summary with a rope that's uncounted, or on no pitch, isn't believed" {
+  tab = open_underground()
+  rig_rope(tab, "Red 80 m")
+  for button in ["Head out", "Leave the rest", "Close the trip"] { hold(tab, button) }
+  saved = tab.stored(:unsent, "trip") else panic("it was just saved")
+  for (place, alarms) in [(`{"rigged":0}`, 1), (`{"left":1}`, 1), (`{"left":0}`, 0)] {
+    tab.store(:unsent, "trip", saved.replace(`{"left":0}`, place))
+    tab.reload()
+    expect tab.count(css(".alarm"), showing: "couldn't be read") == alarms
+  }
 }
 
 test "the tally goes on when the phone's storage is full, and she's told" {

@@ -1,23 +1,16 @@
 // What cutting a rope, and undoing the cut, do to a whole trip. Nothing here runs in the page.
 import ./gear { PieceId }
 import ./length { Length }
-import ./step { Step }
 import ./trip { Trip }
-
-fn after(trip: Trip, step: Step) -> Trip {
-  var changed = trip
-  _ = changed.apply(step)
-  changed
-}
 
 pub proof fn undoing_a_cut_at_once_restores_the_trip(trip: Trip, id: PieceId, offcut: Length) {
   require trip.allows(:cut(id, offcut))
-  claim after(after(trip, :cut(id, offcut)), :undo_cut(id.rope)) == trip
+  claim trip.after(:cut(id, offcut)).after(:undo_cut(id.rope)) == trip
 }
 
 // This holds however much has been counted since the cut.
 pub proof fn undoing_a_cut_touches_only_that_rope(trip: Trip, rope: Size) {
-  spec undone = after(trip, :undo_cut(rope))
+  spec undone = trip.after(:undo_cut(rope))
   claim undone.gear.items == trip.gear.items and undone.pitches == trip.pitches
   claim undone.gear.ropes.size == trip.gear.ropes.size
   claim every other in 0..trip.gear.ropes.size {

@@ -5,6 +5,7 @@ import ./length { Allowance }
 import ./place { Place }
 import ./rope { Rope }
 import ./step { Pitch, Step }
+import ./stocktake
 
 pub type Stage = packing | going_down | coming_out | closed
 pub Stage is Json
@@ -37,6 +38,14 @@ pub fn Trip.is_counted(self, pitch: Size) -> Bool { @gear.has_nothing_at(:rigged
 
 // The way out takes the pitches in reverse, so this is the deepest that still has to be counted.
 pub fn Trip.next_to_count(self) -> Size? {
+  claim if result is some(pitch) {
+    pitch < @pitches.size and not stocktake.is_empty(@gear, :rigged(pitch))
+  }
+
+  claim every pitch: Size {
+    stocktake.is_empty(@gear, :rigged(pitch)) or (result is some(deepest) and pitch <= deepest)
+  }
+
   for pitch in reverse 0..@pitches.size {
     if not @is_counted(pitch) { return pitch }
   }
@@ -150,6 +159,13 @@ pub fn Trip.apply(edit self, step: Step) -> Bool {
   }
 
   true
+}
+
+// A claim can't edit a trip, so it asks for the trip that a step would leave.
+pub fn Trip.after(self, step: Step) -> Trip {
+  var changed = self
+  _ = changed.apply(step)
+  changed
 }
 
 fn Trip.add_pitch(edit self) {

@@ -80,6 +80,14 @@ test "a trip can't be closed until every pitch has been counted" {
   expect trip.allows(:close)
 }
 
+test "one uncounted offcut is enough to keep a trip open" {
+  var trip =
+    after(two_pitches + [:head_out, :move_rest(0, :bags), :move_item(:sling, :rigged(1), :bags)])
+  expect trip.next_to_count() == 1 and not trip.allows(:close)
+  expect trip.apply(:move_line(red_offcut, :left(1)))
+  expect trip.next_to_count() is none and trip.allows(:close)
+}
+
 test "the next day starts with what's hanging and what came out, less what was written off" {
   out: List<Step> = [:head_out, :move_rest(1, :written_off), :move_rest(0, :left(0)), :close]
   trip = after(two_pitches + out + [:next_day])

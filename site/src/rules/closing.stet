@@ -1,0 +1,24 @@
+// When a trip can close, and what its summary can rely on. Nothing here runs in the page.
+import ./stocktake
+import ./trip { Trip }
+
+pub proof fn a_closed_trip_has_nothing_uncounted(trip: Trip) {
+  require trip.stage == :closed
+  claim stocktake.is_accounted_for(trip.gear)
+}
+
+pub proof fn a_counted_trip_can_close(trip: Trip) {
+  require trip.stage == :coming_out and stocktake.is_accounted_for(trip.gear)
+  claim trip.after(:close).stage == :closed
+}
+
+// The page offers to close only when it has no pitch to send her to, so the two have to agree.
+pub proof fn the_way_out_ends_when_all_is_counted(trip: Trip) {
+  claim (trip.next_to_count() is none) == stocktake.is_accounted_for(trip.gear)
+}
+
+pub proof fn nothing_hangs_below_the_last_pitch(trip: Trip, pitch: Size) {
+  require pitch >= trip.pitches.size
+  claim stocktake.is_empty(trip.gear, :rigged(pitch))
+    and stocktake.is_empty(trip.gear, :left(pitch))
+}
