@@ -3,6 +3,7 @@ import json { Json }
 import ./length { Length, Metres, in_metres }
 import ./place { Place, Zone }
 import ./rope { Colour, Rope }
+import ./stocktake { Thing, ropes_at }
 
 pub table Kind | one: Str    | many: Str    | title: Str {
   anchor       | "anchor"    | "anchors"    | "Anchors"
@@ -132,6 +133,20 @@ pub fn Gear.next_morning(self) -> Gear {
   claim result.metres_in(:bags) == @metres_in(:bags)
   claim result.metres_in(:pitches) == @metres_in(:pitches)
   claim result.metres_in(:written_off) == 0.0
+  claim result.items
+    == @items.filter_map(item => Item { ..item, place: try item.place.next_morning() })
+  claim every thing: Thing {
+    ropes_at(result.ropes, thing, :bags) == ropes_at(@ropes, thing, :bags)
+      and ropes_at(result.ropes, thing, :written_off) == 0
+  }
+
+  claim every thing: Thing {
+    every pitch: Size {
+      hanging = ropes_at(@ropes, thing, :rigged(pitch)) + ropes_at(@ropes, thing, :left(pitch))
+      ropes_at(result.ropes, thing, :rigged(pitch)) == hanging
+        and ropes_at(result.ropes, thing, :left(pitch)) == 0
+    }
+  }
 
   var items = List<Item>()
   for item in @items {

@@ -2,6 +2,7 @@
 import json { Json }
 import ./length { Length, Metres }
 import ./place { Place, Zone }
+import ./stocktake { Thing, pieces_at, ropes_at }
 
 pub table Colour | label: Str | paint: Literal {
   red            | "Red"      | "#ff6b5e"
@@ -96,6 +97,37 @@ pub fn Rope.next_morning(self) -> List<Rope> {
   claim result.sum(rope => rope.tenths_in(:bags)) == @tenths_in(:bags)
   claim result.sum(rope => rope.tenths_in(:pitches)) == @tenths_in(:pitches)
   claim result.sum(rope => rope.tenths_in(:written_off)) == 0
+  claim every thing: Thing {
+    ropes_at(result, thing, :bags) == pieces_at(self, thing, :bags)
+      and ropes_at(result, thing, :written_off) == 0
+  }
+
+  claim every thing: Thing {
+    every pitch: Size {
+      hanging = pieces_at(self, thing, :rigged(pitch)) + pieces_at(self, thing, :left(pitch))
+      ropes_at(result, thing, :rigged(pitch)) == hanging
+        and ropes_at(result, thing, :left(pitch)) == 0
+    }
+  }
+
+  spec ropes =
+    @pieces.filter_map(piece => Rope(@colour, piece.length, try piece.place.next_morning()))
+  prove every thing: Thing {
+    every pitch: Size {
+      ropes_at(ropes, thing, :rigged(pitch))
+        == pieces_at(self, thing, :rigged(pitch)) + pieces_at(self, thing, :left(pitch))
+    }
+  } by {
+    pieces_keep_their_pitch(@colour, @pieces, thing, pitch)
+  }
 
   @pieces.filter_map(piece => Rope(@colour, piece.length, try piece.place.next_morning()))
+}
+
+proof fn pieces_keep_their_pitch(colour: Colour, pieces: [Piece], thing: Thing, pitch: Size) {
+  spec ropes =
+    pieces.filter_map(piece => Rope(colour, piece.length, try piece.place.next_morning()))
+  claim ropes_at(ropes, thing, :rigged(pitch))
+    == pieces.count(piece => thing == :rope(colour, piece.length) and piece.place == :rigged(pitch))
+      + pieces.count(piece => thing == :rope(colour, piece.length) and piece.place == :left(pitch))
 }

@@ -1,7 +1,28 @@
 // How the claims look at the gear. These read each item and each piece for themselves, and mustn't
 // share a helper with the code, or one slip would change both. Nothing here runs in the page.
-import ./gear { Gear }
+import ./gear { Gear, Item, Kind }
+import ./length { Length }
 import ./place { Place }
+import ./rope { Colour, Rope }
+
+// All that a team can tell about a thing by looking at it.
+pub type Thing = hardware(kind: Kind) | rope(colour: Colour, length: Length)
+
+pub spec fn number_at(gear: Gear, thing: Thing, place: Place) -> Int {
+  items_at(gear.items, thing, place) + ropes_at(gear.ropes, thing, place)
+}
+
+pub spec fn items_at(items: [Item], thing: Thing, place: Place) -> Int {
+  items.count(item => thing == :hardware(item.kind) and item.place == place)
+}
+
+pub spec fn ropes_at(ropes: [Rope], thing: Thing, place: Place) -> Int {
+  ropes.sum(rope => pieces_at(rope, thing, place))
+}
+
+pub spec fn pieces_at(rope: Rope, thing: Thing, place: Place) -> Int {
+  rope.pieces.count(piece => thing == :rope(rope.colour, piece.length) and piece.place == place)
+}
 
 pub spec fn is_empty(gear: Gear, place: Place) -> Bool {
   (every item in gear.items { item.place != place }) and every rope in gear.ropes {
@@ -15,4 +36,9 @@ pub spec fn is_accounted_for(gear: Gear) -> Bool {
     and every rope in gear.ropes {
       every piece in rope.pieces { piece.place is :bags | :written_off | :left(_) }
     }
+}
+
+pub proof fn an_empty_place_has_none(gear: Gear, thing: Thing, place: Place) {
+  require is_empty(gear, place)
+  claim items_at(gear.items, thing, place) == 0 and ropes_at(gear.ropes, thing, place) == 0
 }

@@ -25,6 +25,8 @@ pub type Trip {
   claim @gear.fits(@pitches.size)
   // The summary can't miss anything, since all that was rigged has been counted or marked.
   claim @stage != :closed or @gear.is_all_counted()
+  // Packing takes or leaves whole ropes, so it would lose the pieces of one that was still cut.
+  claim @stage != :packing or every rope in @gear.ropes { rope.pieces.size == 1 }
 
 pub Trip is Json
 

@@ -96,3 +96,27 @@ test "the next day starts with what's hanging and what came out, less what was w
   expect trip.gear.count(:anchor, :rigged(0)) == 1 and trip.gear.count(:anchor, :bags) == 23
   expect not trip.allows(:unpack_rope(0)) and trip.allows(:unpack_rope(1))
 }
+
+test "each thing is on its own pitch the next morning, however deep that is" {
+  trip = after(
+    two_pitches + [
+      :add_pitch,
+      :move_line(PieceId { rope: 1, piece: 0 }, :rigged(2)),
+      :move_item(:carabiner, :bags, :rigged(2)),
+      :head_out,
+      :move_rest(2, :left(2)),
+      :move_rest(1, :left(1)),
+      :move_rest(0, :left(0)),
+      :close,
+      :next_day,
+    ]
+  )
+  for pitch, (rope, kind) in [
+    ("Red 50 m", Kind.anchor),
+    ("Red 30 m", :sling),
+    ("Blue 55 m", :carabiner),
+  ] {
+    expect trip.gear.lines_on(pitch).map(line => line.name()) == [rope]
+    expect trip.gear.count_on(kind, pitch) == 1
+  }
+}
