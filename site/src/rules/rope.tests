@@ -32,6 +32,8 @@ test "a cut can't be undone while its offcut hangs on a pitch" {
   rope.cut(0, 25.0)
   rope.move(1, :rigged(1))
   expect not rope.can_undo_cut()
+  rope.move(1, :left(1))
+  expect not rope.can_undo_cut()
   rope.move(1, :written_off)
   expect rope.can_undo_cut()
 }

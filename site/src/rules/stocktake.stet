@@ -1,9 +1,9 @@
 // How the claims look at the gear. These read each item and each piece for themselves, and mustn't
 // share a helper with the code, or one slip would change both. Nothing here runs in the page.
-import ./gear { Gear, Item, Kind }
+import ./gear { Gear, Item, Kind, PieceId }
 import ./length { Length }
 import ./place { Place }
-import ./rope { Colour, Rope }
+import ./rope { Colour, Piece, Rope }
 
 // All that a team can tell about a thing by looking at it.
 pub type Thing = hardware(kind: Kind) | rope(colour: Colour, length: Length)
@@ -22,6 +22,10 @@ pub spec fn ropes_at(ropes: [Rope], thing: Thing, place: Place) -> Int {
 
 pub spec fn pieces_at(rope: Rope, thing: Thing, place: Place) -> Int {
   rope.pieces.count(piece => thing == :rope(rope.colour, piece.length) and piece.place == place)
+}
+
+pub spec fn piece_of(gear: Gear, id: PieceId) -> Piece? {
+  (try gear.ropes.get(id.rope)).pieces.get(id.piece)
 }
 
 pub spec fn is_empty(gear: Gear, place: Place) -> Bool {
