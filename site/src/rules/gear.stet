@@ -2,7 +2,7 @@
 import json { Json }
 import ./length { Length, Metres, in_metres }
 import ./place { Place, Zone }
-import ./rope { Colour, Rope }
+import ./rope { Colour, Piece, Rope }
 import ./stocktake { Thing, ropes_at }
 
 pub table Kind | one: Str    | many: Str    | title: Str {
@@ -101,6 +101,16 @@ pub fn Gear.move_all(edit self, from: Place, to: Place) {
   claim from == to or @has_nothing_at(from)
   claim every kind: Kind { @total(kind) == old @total(kind) }
   claim @total_metres() == old @total_metres()
+  claim @items
+    == (old @items).map(item => if item.place == from { Item { ..item, place: to } } else { item })
+  claim @ropes.size == old @ropes.size
+  claim every at, rope in old @ropes {
+    @ropes[at].pieces == rope.pieces.map(piece => if piece.place == from {
+      Piece { ..piece, place: to }
+    } else {
+      piece
+    })
+  }
 
   for edit item in @items {
     if item.place == from { item.place = to }

@@ -46,6 +46,12 @@ pub fn Rope.move(edit self, at: Size, to: Place) {
 }
 
 pub fn Rope.move_all(edit self, from: Place, to: Place) {
+  claim @pieces == (old @pieces).map(piece => if piece.place == from {
+    Piece { ..piece, place: to }
+  } else {
+    piece
+  })
+
   for edit piece in @pieces {
     if piece.place == from { piece.place = to }
   }
