@@ -104,6 +104,7 @@ pub fn Gear.move_all(edit self, from: Place, to: Place) {
   claim @items
     == (old @items).map(item => if item.place == from { Item { ..item, place: to } } else { item })
   claim @ropes.size == old @ropes.size
+  claim every at, rope in old @ropes { @ropes[at].colour == rope.colour }
   claim every at, rope in old @ropes {
     @ropes[at].pieces == rope.pieces.map(piece => if piece.place == from {
       Piece { ..piece, place: to }

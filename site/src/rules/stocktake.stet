@@ -24,6 +24,18 @@ pub spec fn pieces_at(rope: Rope, thing: Thing, place: Place) -> Int {
   rope.pieces.count(piece => thing == :rope(rope.colour, piece.length) and piece.place == place)
 }
 
+pub spec fn hardware_where(gear: Gear, kind: Kind, is_there: fn(Place) -> Bool) -> Int {
+  gear.items.count(item => item.kind == kind and is_there(item.place))
+}
+
+pub spec fn tenths_where(gear: Gear, is_there: fn(Place) -> Bool) -> Int {
+  gear.ropes.sum(rope => rope.pieces.sum(piece => if is_there(piece.place) {
+    piece.length.units
+  } else {
+    0
+  }))
+}
+
 pub spec fn piece_of(gear: Gear, id: PieceId) -> Piece? {
   (try gear.ropes.get(id.rope)).pieces.get(id.piece)
 }
