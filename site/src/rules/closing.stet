@@ -1,4 +1,5 @@
 // When a trip can close, and what its summary can rely on. Nothing here runs in the page.
+import ./step { Pitch, Step }
 import ./stocktake
 import ./trip { Trip }
 
@@ -21,4 +22,12 @@ pub proof fn nothing_hangs_below_the_last_pitch(trip: Trip, pitch: Size) {
   require pitch >= trip.pitches.size
   claim stocktake.is_empty(trip.gear, :rigged(pitch))
     and stocktake.is_empty(trip.gear, :left(pitch))
+}
+
+// A note may be the only warning of a loose block, and heading out does drop a blank pitch.
+pub proof fn a_pitch_keeps_its_details(trip: Trip, step: Step, pitch: Size) {
+  require pitch < trip.pitches.size and trip.pitches[pitch] != Pitch {}
+  require step != :change_cave and not (step is :describe_pitch(at, _) and at == pitch)
+  require trip.day < Int.max_value()
+  claim trip.after(step).pitches.get(pitch) == trip.pitches[pitch]
 }

@@ -3,7 +3,7 @@ import json { Json }
 import ./length { Length, Metres, in_metres }
 import ./place { Place, Zone }
 import ./rope { Colour, Piece, Rope }
-import ./stocktake { Thing, ropes_at }
+import ./stocktake { Thing, hardware_where, is_real, piece_of, ropes_at, times_listed }
 
 pub table Kind | one: Str    | many: Str    | title: Str {
   anchor       | "anchor"    | "anchors"    | "Anchors"
@@ -27,6 +27,8 @@ pub data Gear { ropes: List<Rope> = [], items: List<Item> = [] }
 pub Gear is Json
 
 pub fn Gear.count(self, kind: Kind, place: Place) -> Size {
+  claim result == hardware_where(self, kind, other => other == place)
+
   @items.count(item => item.kind == kind and item.place == place)
 }
 
@@ -51,9 +53,25 @@ pub fn Gear.line(self, id: PieceId) -> Line? {
 
 // The pieces of rope in one place, longest first.
 pub fn Gear.lines_at(self, place: Place) -> List<Line> {
+  claim every line in result { is_real(self, line) }
+  claim every id: PieceId {
+    times_listed(result, id) == Int(piece_of(self, id)?.place == place)
+  }
+
+  claim every at in 1..result.size { result[at - 1].length >= result[at].length }
+
   var lines = List<Line>()
   for rope_at, rope in @ropes {
+    invariant every id: PieceId {
+      times_listed(lines, id) == Int(id.rope < rope_at and piece_of(self, id)?.place == place)
+    }
+
     for piece_at, piece in rope.pieces {
+      invariant every id: PieceId {
+        is_done = id.rope < rope_at or (id.rope == rope_at and id.piece < piece_at)
+        times_listed(lines, id) == Int(is_done and piece_of(self, id)?.place == place)
+      }
+
       if piece.place != place { continue }
       id = PieceId { rope: rope_at, piece: piece_at }
       lines.push(Line { id, colour: rope.colour, length: piece.length, place })
@@ -65,12 +83,21 @@ pub fn Gear.lines_at(self, place: Place) -> List<Line> {
 
 // These two give all that's hanging on a pitch, whether or not it's been marked as staying.
 pub fn Gear.lines_on(self, pitch: Size) -> List<Line> {
+  claim every line in result { is_real(self, line) }
+  claim every id: PieceId {
+    place = piece_of(self, id)?.place
+    times_listed(result, id) == Int(place == :rigged(pitch) or place == :left(pitch))
+  }
+
   (@lines_at(:rigged(pitch)) + @lines_at(:left(pitch))).sorted_by(
     line => (line.id.rope, line.id.piece)
   )
 }
 
 pub fn Gear.count_on(self, kind: Kind, pitch: Size) -> Size {
+  claim result
+    == hardware_where(self, kind, place => place == :rigged(pitch) or place == :left(pitch))
+
   @items.count(item => item.kind == kind and item.place.pitch() == pitch)
 }
 
@@ -79,7 +106,11 @@ fn Gear.is_all(self, holds: fn(Place) -> Bool) -> Bool {
     and @ropes.all(rope => rope.pieces.all(piece => holds(piece.place)))
 }
 
-pub fn Gear.has_nothing_at(self, place: Place) -> Bool { @is_all(other => other != place) }
+pub fn Gear.has_nothing_at(self, place: Place) -> Bool {
+  claim result == stocktake.is_empty(self, place)
+
+  @is_all(other => other != place)
+}
 
 // Whether everything that was rigged has been bagged, written off or marked as left.
 pub fn Gear.is_all_counted(self) -> Bool { @is_all(place => place is not :rigged(_)) }

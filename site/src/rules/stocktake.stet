@@ -1,6 +1,6 @@
 // How the claims look at the gear. These read each item and each piece for themselves, and mustn't
 // share a helper with the code, or one slip would change both. Nothing here runs in the page.
-import ./gear { Gear, Item, Kind, PieceId }
+import ./gear { Gear, Item, Kind, Line, PieceId }
 import ./length { Length }
 import ./place { Place }
 import ./rope { Colour, Piece, Rope }
@@ -39,6 +39,16 @@ pub spec fn tenths_where(gear: Gear, is_there: fn(Place) -> Bool) -> Int {
 pub spec fn piece_of(gear: Gear, id: PieceId) -> Piece? {
   (try gear.ropes.get(id.rope)).pieces.get(id.piece)
 }
+
+// Whether there's such a piece, with just this colour, length and place.
+pub spec fn is_real(gear: Gear, line: Line) -> Bool {
+  piece_of(gear, line.id) is some(piece)
+    and line.colour == gear.ropes[line.id.rope].colour
+    and line.length == piece.length
+    and line.place == piece.place
+}
+
+pub spec fn times_listed(lines: [Line], id: PieceId) -> Int { lines.count(line => line.id == id) }
 
 pub spec fn is_empty(gear: Gear, place: Place) -> Bool {
   (every item in gear.items { item.place != place }) and every rope in gear.ropes {
