@@ -1,114 +1,296 @@
 // Compares a trip with a notebook that keeps a pile for each place, as a rigger would on paper.
-import ./gear { Kind }
+import json
+import ./gear { Kind, PieceId }
+import ./ledger { Balance }
 import ./length { Length, Metres }
 import ./place { Place }
 import ./reach
+import ./rope { Colour }
 import ./sample
 import ./step { Pitch, Step }
-import ./trip { Trip }
+import ./trip { Stage, Trip }
 
 // With so few places, random moves often meet.
-table Spot   | place: Place {
-  bags       | :bags
-  upper      | :rigged(0)
-  lower      | :rigged(1)
-  left_upper | :left(0)
-  left_lower | :left(1)
-  lost       | :written_off
+table Spot    | place: Place {
+  bags        | :bags
+  upper       | :rigged(0)
+  middle      | :rigged(1)
+  lower       | :rigged(2)
+  left_upper  | :left(0)
+  left_middle | :left(1)
+  left_lower  | :left(2)
+  lost        | :written_off
 }
 
+table Shaft | rigged: Spot | left: Spot {
+  upper     | :upper       | :left_upper
+  middle    | :middle      | :left_middle
+  lower     | :lower       | :left_lower
+}
+
+type Few = Int where 0 <= it <= 9
+
+// `pick` chooses among all the pieces of rope, wherever they are.
 type Move =
   | item(kind: Kind, from: Spot, to: Spot)
-  | longest_rope(from: Spot, to: Spot)
-  | cut_longest(at: Spot, offcut: Length)
-  | rest_of_lower(to: Spot)
-  | turn
+  | rig_item(kind: Kind, on: Shaft)
+  | rope(pick: Few, to: Spot)
+  | cut(pick: Few, offcut: Length)
+  | undo_cut(pick: Few)
+  | rest(of: Shaft, to: Spot)
+  | pack_rope(colour: Colour, length: Length)
+  | unpack_rope(pick: Few)
+  | pack_hardware(kind: Kind, count: Few)
+  | enter(stage: Stage)
 
-data Pile { hardware: List<Kind> = [], ropes: List<Metres> = [] }
-data Notebook { piles: List<Pile>, is_coming_out: Bool = false }
+// A piece of rope, with a label taped to its end.
+data Strand { label: PieceId, colour: Colour, length: Metres }
+data Pile { hardware: List<Kind> = [], ropes: List<Strand> = [] }
+data Cut { kept: PieceId, offcut: PieceId }
+data Notebook { piles: List<Pile>, cuts: List<Cut> = [], stage: Stage = :packing }
 
-table may_move(from: Spot, to: Spot, is_coming_out: Bool) -> Bool {
-  :bags                | :bags          | _    => false
-  :lost                | :lost          | _    => false
-  _                    | :bags or :lost | _    => true
-  :bags or :left_upper | :upper         | _    => true
-  :bags or :left_lower | :lower         | _    => true
-  :upper               | :left_upper    | true => true
-  :lower               | :left_lower    | true => true
-  _                    | _              | _    => false
+table may_move(from: Spot, to: Spot, stage: Stage) -> Bool {
+  _                     | _              | :packing or :closed => false
+  :bags                 | :bags          | _                   => false
+  :lost                 | :lost          | _                   => false
+  _                     | :bags or :lost | _                   => true
+  :bags or :left_upper  | :upper         | _                   => true
+  :bags or :left_middle | :middle        | _                   => true
+  :bags or :left_lower  | :lower         | _                   => true
+  :upper                | :left_upper    | :coming_out         => true
+  :middle               | :left_middle   | :coming_out         => true
+  :lower                | :left_lower    | :coming_out         => true
+  _                     | _              | _                   => false
 }
 
-fn Notebook.write(edit self, move: Move) {
+fn Notebook.pile(self, spot: Spot) -> edit Pile { @piles[Int(spot)] }
+
+fn Notebook.labels(self) -> List<PieceId> {
+  labels = @piles.flat_map(pile => pile.ropes.map(strand => strand.label))
+  labels.sorted_by(label => (label.rope, label.piece))
+}
+
+fn Notebook.picked(self, pick: Few) -> PieceId? {
+  labels = @labels()
+  if labels.is_empty() { none } else { labels[pick % labels.size] }
+}
+
+fn Notebook.find(self, label: PieceId) -> (Spot, Strand) {
+  for spot in Spot.all {
+    for strand in @pile(spot).ropes {
+      if strand.label == label { return (spot, strand) }
+    }
+  }
+
+  panic("each label is in a pile")
+}
+
+fn Notebook.cross_out(edit self, label: PieceId) {
+  for edit pile in @piles { pile.ropes.retain(strand => strand.label != label) }
+}
+
+fn Notebook.put(edit self, spot: Spot, strand: Strand) {
+  @cross_out(strand.label)
+  @pile(spot).ropes.push(strand)
+}
+
+fn Notebook.tip(edit self, from: Spot, to: Spot) {
+  pile = replace(edit @piles[Int(from)], Pile {})
+  @pile(to).hardware.extend(pile.hardware)
+  @pile(to).ropes.extend(pile.ropes)
+}
+
+// This and the three below return false if the move makes no sense.
+fn Notebook.write(edit self, move: Move) -> Bool {
   match move {
-    :item(kind, from, to) => if may_move(from, to, @is_coming_out) {
-      at = @piles[Int(from)].hardware.find(kind) else return
-      moved = @piles[Int(from)].hardware.remove(at)
-      @piles[Int(to)].hardware.push(moved)
+    :item(kind, from, to) => {
+      at = @pile(from).hardware.find(kind) else return false
+      if not may_move(from, to, @stage) { return false }
+      _ = @pile(from).hardware.remove(at)
+      @pile(to).hardware.push(kind)
     }
-    :longest_rope(from, to) => if may_move(from, to, @is_coming_out) {
-      rope = @piles[Int(from)].ropes.pop() else return
-      @piles[Int(to)].ropes.push(rope)
+    :rig_item(kind, shaft) => return @write(:item(kind, :bags, shaft.rigged))
+    :rope(pick, to) => {
+      (from, strand) = @find(@picked(pick) else return false)
+      if not may_move(from, to, @stage) { return false }
+      @put(to, strand)
     }
-    :cut_longest(at, offcut) => if @piles[Int(at)].ropes.last() is some(rope) and offcut < rope {
-      // Cutting a rope that's been written off would put bad rope in the bags.
-      if at == :lost { return }
-      _ = @piles[Int(at)].ropes.pop()
-      @piles[Int(at)].ropes.push(rope - offcut)
-      @piles[Int(Spot.bags)].ropes.push(offcut)
+    :cut(pick, offcut) => return @cut(@picked(pick) else return false, offcut)
+    :undo_cut(pick) => return @undo_cut(@picked(pick)?.rope else return false)
+    :rest(shaft, to) => {
+      if @pile(shaft.rigged) == Pile {} or not may_move(shaft.rigged, to, @stage) { return false }
+      @tip(shaft.rigged, to)
     }
-    :rest_of_lower(to) => if may_move(:lower, to, @is_coming_out) {
-      pile = replace(edit @piles[Int(Spot.lower)], Pile {})
-      @piles[Int(to)].hardware.extend(pile.hardware)
-      @piles[Int(to)].ropes.extend(pile.ropes)
+    :pack_rope(colour, length) => {
+      if @stage != :packing { return false }
+      @put(:bags, Strand { label: PieceId { rope: @labels().size, piece: 0 }, colour, length })
     }
-    :turn => @is_coming_out = not @is_coming_out
+    :unpack_rope(pick) => {
+      (spot, strand) = @find(@picked(pick) else return false)
+      if @stage != :packing or spot != :bags { return false }
+      @cross_out(strand.label)
+      @label_afresh()
+    }
+    :pack_hardware(kind, count) => {
+      if @stage != :packing { return false }
+      @pile(:bags).hardware.retain(other => other != kind)
+      @pile(:bags).hardware.extend(List.filled(count, kind))
+    }
+    :enter(stage) => return @enter(stage)
   }
 
-  for edit pile in @piles { pile.ropes.sort() }
+  true
 }
 
-fn tap(edit trip: Trip, move: Move) {
-  _ = trip.apply(match move {
+fn Notebook.cut(edit self, label: PieceId, length: Length) -> Bool {
+  (spot, strand) = @find(label)
+
+  // Cutting a rope that's been written off would put bad rope in the bags.
+  if @stage is :packing | :closed or spot == :lost or length >= strand.length { return false }
+  offcut = PieceId { ..label, piece: @labels().count(other => other.rope == label.rope) }
+  @put(spot, Strand { ..strand, length: strand.length - length })
+  @put(:bags, Strand { ..strand, label: offcut, length })
+  @cuts.push(Cut { kept: label, offcut })
+  true
+}
+
+fn Notebook.undo_cut(edit self, rope: Size) -> Bool {
+  at = @cuts.find_last_where(cut => cut.kept.rope == rope) else return false
+  (spot, kept) = @find(@cuts[at].kept)
+  (offcut_spot, offcut) = @find(@cuts[at].offcut)
+  if @stage is :packing | :closed or offcut_spot is not :bags | :lost { return false }
+  _ = @cuts.remove(at)
+  @cross_out(offcut.label)
+  @put(spot, Strand { ..kept, length: kept.length + offcut.length })
+  true
+}
+
+fn Notebook.enter(edit self, stage: Stage) -> Bool {
+  match (@stage, stage) {
+    (:packing | :coming_out, :going_down) | (:going_down | :closed, :coming_out) => {}
+    (:coming_out, :closed) if Shaft.all.all(shaft => @pile(shaft.rigged) == Pile {}) => {}
+    (:closed, :packing) => {
+      @piles[Int(Spot.lost)] = Pile {}
+      for shaft in Shaft.all { @tip(shaft.left, shaft.rigged) }
+      @cuts.clear()
+      @label_afresh()
+    }
+    else => return false
+  }
+
+  @stage = stage
+  true
+}
+
+// On the surface, each piece is a rope of its own.
+fn Notebook.label_afresh(edit self) {
+  labels = @labels()
+  for edit pile in @piles {
+    for edit strand in pile.ropes {
+      strand.label = PieceId { rope: labels.find(strand.label) else panic("it's listed"), piece: 0 }
+    }
+  }
+}
+
+fn Notebook.step_for(self, move: Move) -> Step? {
+  match move {
     :item(kind, from, to) => :move_item(kind, from.place, to.place)
-    :longest_rope(from, to) =>
-      :move_line(trip.gear.lines_at(from.place).first()?.id else return, to.place)
-    :cut_longest(at, offcut) => :cut(trip.gear.lines_at(at.place).first()?.id else return, offcut)
-    :rest_of_lower(to) => :move_rest(1, to.place)
-    :turn => if trip.stage == :going_down { :head_out } else { :rig_more }
-  })
+    :rig_item(kind, shaft) => :move_item(kind, :bags, shaft.rigged.place)
+    :rope(pick, to) => :move_line(try @picked(pick), to.place)
+    :cut(pick, offcut) => :cut(try @picked(pick), offcut)
+    :undo_cut(pick) => :undo_cut((try @picked(pick)).rope)
+    :rest(shaft, to) => :move_rest(Int(shaft), to.place)
+    :pack_rope(colour, length) => :pack_rope(colour, length)
+    :unpack_rope(pick) => :unpack_rope((try @picked(pick)).rope)
+    :pack_hardware(kind, count) => :pack_hardware(kind, count)
+    :enter(:going_down) => if @stage == :packing { :go_down } else { :rig_more }
+    :enter(:coming_out) => if @stage == :closed { :reopen } else { :head_out }
+    :enter(:closed) => :close
+    :enter(:packing) => :next_day
+  }
 }
 
-fn at_second_pitch() -> Trip {
-  var trip = sample.trip()
-  named = Pitch { name: "A shaft" }
-  steps: List<Step> = [:go_down, :describe_pitch(0, named), :add_pitch, :describe_pitch(1, named)]
-  for step in steps { expect trip.apply(step) }
-
-  trip
+fn Notebook.balance(self, amount: fn(Pile) -> Int) -> Balance<Int> {
+  Balance {
+    went_down: @piles.sum(pile => amount(pile)),
+    in_bags: amount(@pile(:bags)),
+    on_pitches: Shaft.all.sum(shaft => amount(@pile(shaft.rigged)) + amount(@pile(shaft.left))),
+    written_off: amount(@pile(:lost)),
+  }
 }
 
-test "a trip agrees with a paper notebook" (moves: List<Move>) {
-  var trip = at_second_pitch()
-  var notebook = Notebook { piles: List.filled(Spot.all.size, Pile {}) }
-  notebook.piles[Int(Spot.bags)] = Pile {
-    hardware: List.filled(24, Kind.anchor)
-      + List.filled(8, Kind.sling)
-      + List.filled(30, Kind.carabiner),
-    ropes: [22.0, 40.0, 55.0, 80.0],
+fn compare(trip: Trip, notebook: Notebook) {
+  expect trip.stage == notebook.stage
+  for spot in Spot.all {
+    pile = notebook.pile(spot)
+    lines = trip.gear.lines_at(spot.place)
+    expect lines.map(line => Strand { label: line.id, colour: line.colour, length: line.length })
+      == pile.ropes.sorted_by(it => (-it.length.units, it.label.rope, it.label.piece))
+    for kind in Kind.all {
+      expect trip.gear.count(kind, spot.place) == pile.hardware.count(other => other == kind)
+    }
   }
 
-  for move in moves {
-    tap(edit trip, move)
-    notebook.write(move)
-    for spot in Spot.all {
-      pile = notebook.piles[Int(spot)]
-      expect trip.gear.lines_at(spot.place).map(line => line.length) == pile.ropes.reversed()
-      for kind in Kind.all {
-        expect trip.gear.count(kind, spot.place) == pile.hardware.count(other => other == kind)
-      }
-    }
+  for kind in Kind.all {
+    expect ledger.of_hardware(trip.gear, kind)
+      == notebook.balance(pile => pile.hardware.count(other => other == kind))
+  }
 
-    longest = notebook.piles[Int(Spot.bags)].ropes.last() else 0.0
-    expect reach.deepest_drop(trip.gear, trip.allowance) == max(longest - 3.0, 0.0)
+  longest = notebook.pile(:bags).ropes.map(strand => strand.length).max() else 0.0
+  expect reach.deepest_drop(trip.gear, trip.allowance) == max(longest - 3.0, 0.0)
+}
+
+fn play(edit trip: Trip, edit notebook: Notebook, moves: [Move]) {
+  for move in moves {
+    step = notebook.step_for(move) else continue
+    expect trip.apply(step) == notebook.write(move)
+    compare(trip, notebook)
+  }
+
+  // A trip that wouldn't read back would be lost at the next reload.
+  expect json.try_decode<Trip>(json.encode(trip)) == trip
+}
+
+fn at_third_pitch() -> (Trip, Notebook) {
+  var trip = sample.trip()
+  expect trip.apply(:go_down)
+  for pitch in 0..3 {
+    if pitch > 0 { expect trip.apply(:add_pitch) }
+    expect trip.apply(:describe_pitch(pitch, Pitch { name: "A shaft" }))
+  }
+
+  var notebook = Notebook { piles: List.filled(Spot.all.size, Pile {}) }
+  packing: List<Move> = [
+    :pack_rope(:red, 80.0),
+    :pack_rope(:blue, 55.0),
+    :pack_rope(:yellow, 40.0),
+    :pack_rope(:green, 22.0),
+    :enter(:going_down),
+  ]
+  for move in packing { expect notebook.write(move) }
+  notebook.pile(:bags).hardware =
+    List.filled(24, Kind.anchor) + List.filled(8, Kind.sling) + List.filled(30, Kind.carabiner)
+
+  (trip, notebook)
+}
+
+// Random moves would seldom finish a count, so each day is also led through its stages.
+data Day {
+  down: List<Move>,
+  out: List<Move>,
+  stripped: List<Shaft>,
+  closed: List<Move>,
+  packing: List<Move>,
+}
+
+test "a trip agrees with a paper notebook, day after day" (first: Day, second: Day, third: Day) {
+  var (trip, notebook) = at_third_pitch()
+  for day in [first, second, third] {
+    play(edit trip, edit notebook, [:enter(:going_down)] + day.down)
+    play(edit trip, edit notebook, [:enter(:coming_out)] + day.out + [:enter(:coming_out)])
+    play(edit trip, edit notebook, day.stripped.map(shaft => Move.rest(shaft, :bags)))
+    play(edit trip, edit notebook, Shaft.all.map(shaft => Move.rest(shaft, shaft.left)))
+    play(edit trip, edit notebook, [:enter(:closed)] + day.closed)
+    play(edit trip, edit notebook, [:enter(:packing)] + day.packing)
   }
 }
