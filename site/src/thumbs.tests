@@ -110,3 +110,19 @@ pub fn open_closed() -> BrowserTab {
   hold(tab, "Close the trip")
   tab
 }
+
+// Has more than one rope on a pitch, and a rope in three pieces. It ends on P2, going down.
+//   P1    Blue 25 m, cut from the 55   Green 22 m
+//   P2    Blue 18 m, cut from that offcut
+//   Bags  Blue 12 m, which is the rest of it
+pub fn open_with_offcuts() -> BrowserTab {
+  tab = open_underground()
+  rig_rope(tab, "Blue 55 m")
+  cut(tab, "Blue 55 m", "30")
+  tap(tab, "Pick another rope")
+  tap(tab, "Rig Green 22 m")
+  hold(tab, "Next pitch")
+  rig_rope(tab, "Blue 30 m")
+  cut(tab, "Blue 30 m", "12")
+  tab
+}

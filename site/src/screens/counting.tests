@@ -1,5 +1,7 @@
 import test_tabs { css, wait }
-import ../thumbs { drop, hold, numerals, open_coming_out, pitch_shown, ropes_here, tap }
+import ../thumbs {
+  drop, hold, numerals, open_coming_out, open_with_offcuts, pitch_shown, ropes_here, tap,
+}
 
 with test_tabs
 
@@ -49,4 +51,13 @@ test "a rope can be left by itself, and bagging the rest doesn't take it" {
   tap(tab, "Leave Blue 55 m")
   hold(tab, "Bag the rest")
   expect tab.is_visible("Staying: Blue 55 m") and drop(tab) == "47 m"
+}
+
+test "two ropes on a pitch are counted one by one, and both show if she turns back down" {
+  tab = open_with_offcuts()
+  hold(tab, "Head out")
+  for button in ["Bag Blue 18 m", "Up to P1", "Leave Green 22 m"] { tap(tab, button) }
+  expect tab.texts(css(".rope-row")) == ["Blue 25 m Leave Bag", "Green 22 m Staying"]
+  for button in ["Lost or wrong?", "Back to rigging"] { tap(tab, button) }
+  expect ropes_here(tab) == ["Blue 25 m", "Green 22 m"]
 }

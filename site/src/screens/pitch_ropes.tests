@@ -1,6 +1,7 @@
 import test_tabs { css, open_tab }
 import ../thumbs {
-  cut, drop, hold, in_bags, key_in, numerals, open_underground, rig_rope, ropes_here, tap,
+  cut, drop, hold, in_bags, key_in, numerals, open_underground, open_with_offcuts, rig_rope,
+  ropes_here, tap,
 }
 
 with test_tabs
@@ -45,6 +46,18 @@ test "a cut can be undone long afterwards, and the other counts stay" {
   tap(tab, "Undo the last cut")
   expect ropes_here(tab) == ["Red 80 m"] and tab.count(css("dialog")) == 0
   expect (drop(tab), numerals(tab), in_bags(tab)) == ("52 m", "2 0 0", "22 8 30")
+}
+
+test "it's the tapped rope's cut that's undone, on to the piece that it came from" {
+  tab = open_with_offcuts()
+  for button in ["Pick another rope", "Rig Red 80 m"] { tap(tab, button) }
+  cut(tab, "Red 80 m", "5")
+  tap(tab, "Blue 18 m")
+  expect tab.is_visible("18 m and 12 m become one 30 m rope, on P2.")
+  tap(tab, "Undo the last cut")
+  expect ropes_here(tab) == ["Red 75 m", "Blue 30 m"]
+  tap(tab, "Pitch above")
+  expect ropes_here(tab) == ["Blue 25 m", "Green 22 m"]
 }
 
 test "a cut can't be undone while its offcut is rigged" {

@@ -1,6 +1,7 @@
-import test_tabs { css }
+import test_tabs { BrowserTab, css }
 import ../thumbs {
-  cut, drop, hold, ledger_rows, open_closed, open_underground, rig_rope, set_depth, tap,
+  cut, drop, hold, ledger_rows, open_closed, open_underground, open_with_offcuts, rig_rope,
+  set_depth, tap,
 }
 
 with test_tabs
@@ -67,4 +68,45 @@ test "a rope that's cut too short for its pitch is flagged there, and in the sum
   expect tab.texts(css(".hanging")) == ["P1 (30 m) Yellow 31 m The rope may be 2 m short."]
   tap(tab, "Copy as text")
   expect tab.copied()?.contains("P1 (30 m): Yellow 31 m\n  The rope may be 2 m short.\n") == true
+}
+
+test "the summary misses no second rope, offcut or rope that's written off, and nor does day 3" {
+  tab = open_with_offcuts()
+  for button in ["Bags", "Blue 12 m", "Write it off", "Pitch"] { tap(tab, button) }
+  leave_both_pitches(tab)
+  hanging: List<Text> = ["P1 Blue 25 m Green 22 m", "P2 Blue 18 m"]
+  expect tab.texts(css(".headline")) == ["65 m of rope is hanging in the cave."]
+  expect tab.texts(css(".hanging")) == hanging
+  expect tab.texts(css(".pile"))[1] == "Written off Blue 12 m"
+  tap(tab, "Copy as text")
+  expect tab.copied() == """
+    Cold Kettle Pot, day 1
+
+    Hanging in the cave
+    P1: Blue 25 m, Green 22 m
+    P2: Blue 18 m
+
+    In the bags: Red 80 m, Yellow 40 m, 24 anchors, 8 slings, 30 carabiners
+    Written off: Blue 12 m
+    Deepest drop from the bags: 77 m, allowing 3 m for knots
+    """
+
+  for button in ["Pack for day 2", "Go underground"] { hold(tab, button) }
+  leave_both_pitches(tab)
+  hold(tab, "Pack for day 3")
+  expect tab.texts(css(".hanging")) == hanging
+}
+
+fn leave_both_pitches(tab: BrowserTab) {
+  for button in ["Head out", "Leave the rest"] { hold(tab, button) }
+  tap(tab, "Up to P1")
+  for button in ["Leave the rest", "Close the trip"] { hold(tab, button) }
+}
+
+test "the headline warns of even one pitch with no rope" {
+  tab = open_with_offcuts()
+  for button in ["Head out", "Bag the rest"] { hold(tab, button) }
+  tap(tab, "Up to P1")
+  for button in ["Leave the rest", "Close the trip"] { hold(tab, button) }
+  expect tab.texts(css(".headline")) == ["47 m of rope is hanging in the cave. There's none on P2."]
 }
