@@ -8,15 +8,18 @@ const hold_time = 700ms
 // A button for a large step, which has to be held down. A keyboard or a screen reader can't hold
 // it, so they're asked to confirm instead.
 pub view HoldButton(label: Str, is_primary: Bool = false, disabled: Bool = false, on.hold) {
+  var is_held = false
   var was_let_go = false
 
-  action hold() {
-    restart if running
+  // A task stops when its button goes. An action would carry on, with no way to let go of it.
+  task hold {
+    run while @is_held
 
     @was_let_go = false
     await sleep(hold_time)
     buttons.ignore_lift()
     await on.hold()
+    @is_held = false
   }
 
   action ask() {
@@ -26,19 +29,19 @@ pub view HoldButton(label: Str, is_primary: Bool = false, disabled: Bool = false
   }
 
   fn let_go() {
-    if hold.running { @was_let_go = true }
-    hold.stop()
+    if @is_held { @was_let_go = true }
+    @is_held = false
   }
 
   <button
     type="button"
     class="hold two-lines"
     class.primary={is_primary}
-    class.holding={hold.running}
+    class.holding={@is_held}
     style.--hold-time="{hold_time.ms()}ms"
     aria-label={label}
     disabled={disabled}
-    on.pointerdown={if event.button == 0 and not disabled { hold() }}
+    on.pointerdown={if event.button == 0 and not disabled { @is_held = true }}
     on.pointermove={if not is_inside(event) { let_go() }}
     on.pointerup={let_go()}
     on.pointercancel={let_go()}

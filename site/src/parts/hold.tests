@@ -1,5 +1,5 @@
 import test_tabs { wait }
-import ../thumbs { news, open_underground, pitch_shown, tap }
+import ../thumbs { news, numerals, open_coming_out, open_underground, pitch_shown, tap }
 
 with test_tabs
 
@@ -22,6 +22,18 @@ test "a hold that's let go, slid off or interrupted does nothing" {
   expect news(tab) == "Went underground"
 }
 
+test "two short presses don't add up to a hold" {
+  tab = open_underground()
+  for _ in 0..2 {
+    tab.finger_down("Head out", 20.0, 20.0)
+    wait(500ms)
+    tab.finger_up()
+  }
+
+  wait(1s)
+  expect news(tab) == "Went underground"
+}
+
 test "a long hold acts just once" {
   tab = open_underground()
   tap(tab, "Rig one anchor")
@@ -39,4 +51,22 @@ test "a keyboard is asked instead of having to hold" {
   tab.press_in("Head out", "enter")
   tab.click("Yes")
   expect news(tab) == "Headed out"
+}
+
+test "a hold is dropped if the pitch changes under it" {
+  tab = open_coming_out()
+  tab.finger_down("Bag the rest", 20.0, 20.0)
+  tab.press_in("Pitch above", "enter")
+  wait(1s)
+  tab.finger_up()
+  expect (news(tab), pitch_shown(tab), numerals(tab)) == ("Headed out", "P2", "0 1 0")
+}
+
+test "a brief touch does nothing, even if its button has gone before the thumb lifts" {
+  tab = open_coming_out()
+  tab.finger_down("Bag the rest", 20.0, 20.0)
+  tab.press_in("Bags", "enter")
+  tab.finger_up()
+  wait(1s)
+  expect tab.is_visible("It all adds up") and news(tab) == "Headed out"
 }

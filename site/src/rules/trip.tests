@@ -57,6 +57,11 @@ test "a pitch has to have something on it before the next is begun" {
   expect after([:go_down, :describe_pitch(0, Pitch { depth: 4.0 }), :add_pitch]).at == 1
 }
 
+test "no pitch is begun on the way out" {
+  expect after(two_pitches).allows(:add_pitch)
+  expect not after(two_pitches + [:head_out]).allows(:add_pitch)
+}
+
 const two_pitches: List<Step> = [
   :go_down,
   :move_line(red, :rigged(0)),

@@ -1,4 +1,4 @@
-import test_tabs { css }
+import test_tabs { css, open_tab }
 import ../thumbs { hold, key_in, numerals, open_underground, rig_rope, ropes_here, tap }
 
 with test_tabs
@@ -30,4 +30,16 @@ test "putting the phone away locks it, and keeps a half-typed cut" {
   key_in(tab, "5")
   tap(tab, "Note the cut")
   expect ropes_here(tab) == ["Red 45 m"]
+}
+
+test "putting the phone away locks it all the time that she's underground, and only then" {
+  tab = open_tab("/")
+  stages = [("Go underground", 1), ("Head out", 1), ("Close the trip", 0), ("Pack for day 2", 0)]
+  for (button, locks) in stages {
+    hold(tab, button)
+    tab.hide()
+    tab.show()
+    expect tab.count(css(".locked:modal")) == locks
+    if locks == 1 { hold(tab, "Unlock") }
+  }
 }

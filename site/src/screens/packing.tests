@@ -38,6 +38,7 @@ test "hardware is counted in whole numbers" {
   expect tab.is_disabled("Point") and tab.is_disabled("Set")
   key_in(tab, "19")
   tap(tab, "Erase")
+  tab.press(".")
   key_in(tab, "2")
   tap(tab, "Set")
   expect tab.texts(css(".numeral b")) == ["24", "12", "30"]

@@ -48,6 +48,19 @@ test "Undo says what it took back, and returns to that pitch" {
   expect (news(tab), in_bags(tab)) == ("+1 sling on P2", "23 7 30")
 }
 
+test "Undo goes back 300 changes" {
+  set_time_limit(5m)
+  tab = open_underground()
+  for _ in 0..150 {
+    for button in ["Rig one anchor", "Take back one anchor"] { tab.press_in(button, "enter") }
+  }
+
+  for _ in 0..299 { tab.press_in("Undo", "enter") }
+  expect numerals(tab) == "1 0 0"
+  tap(tab, "Undo")
+  expect numerals(tab) == "0 0 0" and tab.is_disabled("Undo")
+}
+
 test "two tabs share one tally, and neither can undo the other's work" {
   first = open_underground()
   second = open_tab("/")
@@ -58,7 +71,7 @@ test "two tabs share one tally, and neither can undo the other's work" {
 
   wait(1s)
   expect numerals(first) == "3 3 0" and numerals(second) == "3 3 0"
-  expect first.is_disabled("Undo")
+  expect first.is_disabled("Undo") and news(first) == ""
   tap(second, "Undo")
   expect numerals(first) == "3 2 0" and second.is_disabled("Undo")
 }
