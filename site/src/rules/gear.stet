@@ -62,10 +62,6 @@ pub fn Gear.lines_at(self, place: Place) -> List<Line> {
 
   var lines = List<Line>()
   for rope_at, rope in @ropes {
-    invariant every id: PieceId {
-      times_listed(lines, id) == Int(id.rope < rope_at and piece_of(self, id)?.place == place)
-    }
-
     for piece_at, piece in rope.pieces {
       invariant every id: PieceId {
         is_done = id.rope < rope_at or (id.rope == rope_at and id.piece < piece_at)

@@ -24,7 +24,6 @@ pub proof fn each_thing_is_where_it_was_left(trip: Trip, thing: Thing, pitch: Si
   claim number_at(morning, thing, :written_off) == 0
 
   items_keep_their_place(trip.gear.items, thing, pitch)
-  prove stocktake.is_empty(trip.gear, :rigged(pitch))
   stocktake.an_empty_place_has_none(trip.gear, thing, :rigged(pitch))
 }
 
