@@ -33,31 +33,51 @@ hardware off, or mends a miscount. Tap a rope to write it off or to undo its las
 
 ## The rules that it keeps
 
-These are **proved** of the code in site/src/rules, for every trip and every step.
+These are **proved** of the code in site/src/rules, for every trip and every step. Each has claims
+that read the gear for themselves or by stocktake.stet, so a slip in the code's own way of counting
+can't change them too.
 
-- **It all adds up.** For rope and for each kind of hardware, what's in the bags, on the pitches and
-  written off comes to what went down (ledger.stet). No step changes what went down, from going
-  underground until the next day's packing (trip.stet).
-- **A cut makes two pieces that equal the original,** and a rope's pieces always add up to the rope
-  that was packed (rope.stet).
+- **It all adds up.** For rope and for each kind of hardware, the figures for the bags, the pitches
+  and what's written off each count just what's there, and they come to what went down
+  (ledger.stet). That's what was packed or already hanging, and no step changes it until the trip
+  has closed and the next day begins (went_down.stet, trip.stet).
+- **A cut makes two pieces that equal the original,** and changes no other gear. Underground, any
+  cut is accepted that leaves rope on both sides, unless that rope is written off (cuts.stet). A
+  rope's pieces always add up to the rope that was packed (rope.stet).
 - **Undoing a cut restores that one rope.** Done at once, it gives back exactly the trip as it was.
-  Done later, it changes no hardware, no other rope, and no piece but the two that it joins
-  (cuts.stet, rope.stet).
-- **Nothing is rigged that the bags don't hold.** Hardware gets on to the pitches only as the same
-  number leaves the bags, and a rope only from the bags. Hardware that the bags do hold can always
-  be rigged (trip.stet).
+  Done later, it changes no hardware, no other rope, and no piece but the two that it joins. It
+  never shortens a hanging rope or takes one off its pitch. Underground, it's refused only while the
+  offcut hangs (cuts.stet).
+- **Nothing is rigged that the bags don't hold.** Hardware or a piece of rope gets on to a pitch
+  only from the bags, and underground, whatever they do hold can be rigged. A move takes just the
+  gear that it names (moves.stet). This is about pieces and not metres, since undoing a cut can give
+  a hanging rope back an offcut that was written off.
 - **The deepest drop is true.** One piece in the bags covers both it and the knots, and none reaches
   further. If none is longer than the knots, it's 0 (reach.stet).
-- **A trip can't close with anything uncounted,** and no gear is on a pitch that doesn't exist
-  (trip.stet).
-- **The gear that's carried to the next day** has the same totals in the bags and on the pitches
-  (gear.stet).
+- **A trip can't close with anything uncounted,** and on the way out it can as soon as all is
+  counted. Until then, the next pitch to count is the deepest that needs it (closing.stet). Whatever
+  is rigged can be bagged, left or written off on the way out (moves.stet).
+- **No gear is on a pitch that doesn't exist,** and a pitch keeps its name, depth and note until you
+  change them or start another cave (closing.stet).
+- **Tomorrow's team finds each thing where it was left.** Each pitch and the bags have the same
+  hardware, and ropes of the same colours and lengths, and what was written off is gone. Packing
+  changes only the bags, and starting another cave keeps just the bags (overnight.stet).
+- **The list for a pitch or the bags is whole.** It has each rope that's there once, with its true
+  colour and length, and no other. The counts of hardware are right too (gear.stet).
+
+**The proofs stop** at those values and lists. They say nothing of the views and the text that are
+made from them, or of the Undo button, which puts back an earlier trip. They cover calls that
+return, and don't show that a call can't panic.
+
+A saved trip is **checked as it's read**. If a rope's pieces don't add up, or gear is on no pitch,
+or it's closed with something uncounted, the page says that it couldn't be read.
 
 The rest is **only tested**: that each button takes the step that it names, all that the screens and
-the summary show, which pitch each thing is listed under, the order of the way out, the warning of a
-short rope, the keypad, Undo and Redo, the guards against stray taps, saving, and two tabs at once.
-Random trips are compared with a plain notebook in model.tests. Opening without a signal was tried
-by hand, and has no test.
+the summary show, each change's caption, which stage may follow which, the warning of a short rope,
+the keypad, Undo and Redo, the guards against stray taps, saving, and two tabs at once. Random trips
+of three days are compared with a plain notebook in model.tests. site/test/offline.mjs opens the
+built site in Chromium, restarts that with a stalled signal and then with none, and finishes a trip.
+Getting the tally back after a crash or a dead battery is left to Stet, and has no test.
 
 ## Where the brief was silent
 
@@ -67,6 +87,8 @@ by hand, and has no test.
   count. An offcut that was written off does come back, as if the cut had never been made. The next
   day, each piece is a rope of its own.
 - The kit can't be changed underground, except by undoing back to the packing. The allowance can.
+- Heading out forgets the last pitch if it has no gear, name, depth or note, unless it's the only
+  one. That goes for a pitch that was stripped on an earlier day too.
 - A rope that seems too short for its pitch is flagged and not refused, since a depth is often a
   guess.
 
@@ -74,6 +96,7 @@ by hand, and has no test.
 
     stet run --watch    # serves it on this machine
     stet test           # needs Node 22.15 or later, and Chromium
+    stet test --scripts # also opens the built site without a signal
     stet prove
     stet release        # writes the site to site/dist
 
