@@ -46,8 +46,8 @@ can't change them too.
   rope's pieces always add up to the rope that was packed (rope.stet).
 - **Undoing a cut restores that one rope.** Done at once, it gives back exactly the trip as it was.
   Done later, it changes no hardware, no other rope, and no piece but the two that it joins. It
-  never shortens a hanging rope or takes one off its pitch. Underground, it's refused only while the
-  offcut hangs (cuts.stet).
+  never shortens a hanging rope or takes one off its pitch. Underground, a rope's latest cut can be
+  undone unless its offcut hangs (cuts.stet).
 - **Nothing is rigged that the bags don't hold.** Hardware or a piece of rope gets on to a pitch
   only from the bags, and underground, whatever they do hold can be rigged. A move takes just the
   gear that it names (moves.stet). This is about pieces and not metres, since undoing a cut can give
@@ -69,8 +69,8 @@ can't change them too.
 made from them, or of the Undo button, which puts back an earlier trip. They cover calls that
 return, and don't show that a call can't panic.
 
-A saved trip is **checked as it's read**. If a rope's pieces don't add up, or gear is on no pitch,
-or it's closed with something uncounted, the page says that it couldn't be read.
+A saved trip is **checked as it's read**. If a rope's pieces don't add up, or gear is on a pitch
+that doesn't exist, or it's closed with something uncounted, the page says that it couldn't be read.
 
 The rest is **only tested**: that each button takes the step that it names, all that the screens and
 the summary show, each change's caption, which stage may follow which, the warning of a short rope,
