@@ -73,6 +73,15 @@ test "a cut can't be undone while its offcut is rigged" {
   expect ropes_here(tab) == [] and drop(tab) == "57 m"
 }
 
+test "undoing a cut can't hang an offcut that was written off" {
+  tab = open_underground()
+  rig_rope(tab, "Red 80 m")
+  cut(tab, "Red 80 m", "60")
+  for button in ["Bags", "Red 60 m", "Write it off", "Pitch", "Red 20 m"] { tap(tab, button) }
+  expect tab.is_disabled("Undo the last cut")
+  expect tab.is_visible("The 60 m offcut is written off. Bag it first.")
+}
+
 test "a sheet closes when another tab moves on, so that it can't rig the wrong pitch" {
   first = open_underground()
   tap(first, "Rig one anchor")
