@@ -3,7 +3,7 @@ import ./gear { Item, Kind, PieceId }
 import ./place { Place }
 import ./rope { Piece }
 import ./step { Step }
-import ./stocktake { Thing, number_at, piece_of }
+import ./stocktake { Thing, number_at, piece_of, tenths_where }
 import ./trip { Trip }
 
 pub proof fn a_rope_in_the_bags_can_be_rigged(trip: Trip, id: PieceId, pitch: Size) {
@@ -56,6 +56,28 @@ pub proof fn a_pitch_gets_gear_only_from_the_bags(trip: Trip, step: Step) {
     if piece_of(after, id) is some(now) and now.place is :rigged(_) | :left(_) {
       piece_of(trip.gear, id) is some(before) and could_come_from(now.place, before.place)
     }
+  }
+}
+
+// A hanging rope can also grow, when its cut is undone.
+pub proof fn each_metre_that_is_hung_comes_out_of_the_bags(trip: Trip, step: Step) {
+  require trip.stage is :going_down | :coming_out
+
+  spec after = trip.after(step).gear
+  spec hung = tenths_where(after, place => place is :rigged(_) | :left(_))
+    - tenths_where(trip.gear, place => place is :rigged(_) | :left(_))
+  spec taken =
+    tenths_where(trip.gear, place => place == :bags) - tenths_where(after, place => place == :bags)
+  claim hung <= 0 or hung == taken
+}
+
+// Rope is written off because it's lost or unsafe, so it mustn't come back as a side effect.
+pub proof fn rope_stays_written_off_until_she_bags_it(trip: Trip, step: Step, id: PieceId) {
+  require trip.stage is :going_down | :coming_out and step != :move_line(id, :bags)
+  claim if piece_of(trip.gear, id) is some(before) and before.place == :written_off {
+    piece_of(trip.after(step).gear, id) is some(after)
+      and after.place == :written_off
+      and after.length >= before.length
   }
 }
 
