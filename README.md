@@ -47,11 +47,11 @@ can't change them too.
 - **Undoing a cut restores that one rope.** Done at once, it gives back exactly the trip as it was.
   Done later, it changes no hardware, no other rope, and no piece but the two that it joins. It
   never shortens a hanging rope or takes one off its pitch. Underground, a rope's latest cut can be
-  undone unless its offcut hangs (cuts.stet).
+  undone just when its offcut is in the bags (cuts.stet).
 - **Nothing is rigged that the bags don't hold.** Hardware or a piece of rope gets on to a pitch
   only from the bags, and underground, whatever they do hold can be rigged. A move takes just the
-  gear that it names (moves.stet). This is about pieces and not metres, since undoing a cut can give
-  a hanging rope back an offcut that was written off.
+  gear that it names. Each metre that the pitches gain comes out of the bags, and rope that's
+  written off stays so until you bag it (moves.stet).
 - **The deepest drop is true.** One piece in the bags covers both it and the knots, and none reaches
   further. If none is longer than the knots, it's 0 (reach.stet).
 - **A trip can't close with anything uncounted,** and on the way out it can as soon as all is
@@ -83,9 +83,8 @@ Getting the tally back after a crash or a dead battery is left to Stet, and has 
 
 - Lengths are in tenths of a metre, up to 999.9 m.
 - A rope's cuts are undone latest first, and the joined rope is wherever the piece that it was cut
-  from is now. That's refused while the offcut hangs on a pitch, since it would change that pitch's
-  count. An offcut that was written off does come back, as if the cut had never been made. The next
-  day, each piece is a rope of its own.
+  from is now. That's refused while the offcut hangs or is written off, since it would change that
+  count too. The next day, each piece is a rope of its own.
 - The kit can't be changed underground, except by undoing back to the packing. The allowance can.
 - Heading out forgets the last pitch if it has no gear, name, depth or note, unless it's the only
   one. That goes for a pitch that was stripped on an earlier day too.

@@ -81,9 +81,9 @@ pub fn Rope.cut(edit self, at: Size, offcut: Length) {
   @pieces.push(Piece { length: offcut, place: :bags, cut_from: at })
 }
 
-// An offcut that's hanging on a pitch can't be taken back without changing that pitch's count.
+// An offcut that's hanging, or written off, can't be taken back without changing that count too.
 pub fn Rope.can_undo_cut(self) -> Bool {
-  @pieces.size > 1 and @pieces[@pieces.size - 1].place.zone() != :pitches
+  @pieces.size > 1 and @pieces[@pieces.size - 1].place == :bags
 }
 
 // Joins the latest offcut back on to the piece that it came from, wherever that is now.

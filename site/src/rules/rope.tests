@@ -27,7 +27,7 @@ test "cuts are undone latest first, each on to the piece that it came from" {
   expect rope == Rope(:red, 60.0) and not rope.can_undo_cut()
 }
 
-test "a cut can't be undone while its offcut hangs on a pitch" {
+test "a cut can't be undone until its offcut is back in the bags" {
   var rope = Rope(:red, 60.0)
   rope.cut(0, 25.0)
   rope.move(1, :rigged(1))
@@ -35,5 +35,7 @@ test "a cut can't be undone while its offcut hangs on a pitch" {
   rope.move(1, :left(1))
   expect not rope.can_undo_cut()
   rope.move(1, :written_off)
+  expect not rope.can_undo_cut()
+  rope.move(1, :bags)
   expect rope.can_undo_cut()
 }

@@ -14,7 +14,7 @@ test "the ledger shows where everything is" {
     == ["Rope, m 112 85 0 197", "Anchors 18 5 1 24", "Slings 5 3 0 8", "Carabiners 25 4 1 30"]
 }
 
-test "a damaged end is cut off a rope in the bags and written off, and the cut can be undone" {
+test "a damaged end is cut off and written off, and the cut can be undone once it's bagged again" {
   tab = open_underground()
   tap(tab, "Bags")
   tap(tab, "Red 80 m")
@@ -26,6 +26,8 @@ test "a damaged end is cut off a rope in the bags and written off, and the cut c
   expect drop(tab) == "74.5 m" and ledger_rows(tab)[0] == "Rope, m 194.5 0 2.5 197"
   expect tab.texts(css(".rope", showing: "Red"))
     == ["Red 77.5 m reaches 74.5 m", "Red 2.5 m written off"]
+  tap(tab, "Red 2.5 m")
+  tap(tab, "Put it back in the bags")
   tap(tab, "Red 2.5 m")
   tap(tab, "Undo the last cut")
   expect drop(tab) == "77 m" and ledger_rows(tab)[0] == "Rope, m 197 0 0 197"
