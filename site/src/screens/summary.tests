@@ -110,3 +110,14 @@ test "the headline warns of even one pitch with no rope" {
   for button in ["Leave the rest", "Close the trip"] { hold(tab, button) }
   expect tab.texts(css(".headline")) == ["47 m of rope is hanging in the cave. There's none on P2."]
 }
+
+test "the next day's summary still warns of a last pitch that was stripped" {
+  tab = open_with_offcuts()
+  for button in ["Head out", "Bag the rest"] { hold(tab, button) }
+  tap(tab, "Up to P1")
+  for button in ["Leave the rest", "Close the trip"] { hold(tab, button) }
+  for button in ["Pack for day 2", "Go underground", "Head out"] { hold(tab, button) }
+  for button in ["Cave", "Go to P1"] { tap(tab, button) }
+  for button in ["Leave the rest", "Close the trip"] { hold(tab, button) }
+  expect tab.texts(css(".headline")) == ["47 m of rope is hanging in the cave. There's none on P2."]
+}
