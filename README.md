@@ -58,7 +58,8 @@ can't change them too.
   counted. Until then, the next pitch to count is the deepest that needs it (closing.stet). Whatever
   is rigged can be bagged, left or written off on the way out (moves.stet).
 - **No gear is on a pitch that doesn't exist,** and a pitch keeps its name, depth and note until you
-  change them or start another cave (closing.stet).
+  change them or start another cave. Once you've started out with a pitch in the list, only starting
+  another cave removes it, even if it's stripped bare (closing.stet).
 - **Tomorrow's team finds each thing where it was left.** Each pitch and the bags have the same
   hardware, and ropes of the same colours and lengths, and what was written off is gone. Packing
   changes only the bags, and starting another cave keeps just the bags (overnight.stet).
@@ -86,8 +87,7 @@ Getting the tally back after a crash or a dead battery is left to Stet, and has 
   from is now. That's refused while the offcut hangs or is written off, since it would change that
   count too. The next day, each piece is a rope of its own.
 - The kit can't be changed underground, except by undoing back to the packing. The allowance can.
-- Heading out forgets the last pitch if it has no gear, name, depth or note, unless it's the only
-  one. That goes for a pitch that was stripped on an earlier day too.
+- Heading out forgets a pitch that you've just begun, if it has no gear, name, depth or note.
 - A rope that seems too short for its pitch is flagged and not refused, since a depth is often a
   guess.
 

@@ -32,14 +32,15 @@ pub proof fn a_pitch_keeps_its_details(trip: Trip, step: Step, pitch: Size) {
   claim trip.after(step).pitches.get(pitch) == trip.pitches[pitch]
 }
 
-spec fn after_all(trip: Trip, steps: [Step]) -> Trip {
-  step = steps.first() else return trip
-  after_all(trip.after(step), steps[1..])
-}
-
 // Once she has started out, each pitch is part of the cave for good. If a bare one went missing, a
 // later summary would read as if the cave were rigged to the bottom.
-pub proof fn a_known_pitch_is_never_forgotten(trip: Trip, steps: [Step]) {
+pub fn a_known_pitch_is_never_forgotten(edit trip: Trip, steps: [Step]) {
   require trip.stage != :going_down and not steps.has(:change_cave)
-  claim after_all(trip, steps).pitches.size >= trip.pitches.size
+  claim trip.pitches.size >= old trip.pitches.size
+
+  for step in steps {
+    invariant trip.pitches.size - Int(trip.is_last_pitch_new) >= old trip.pitches.size
+
+    _ = trip.apply(step)
+  }
 }

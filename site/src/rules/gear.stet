@@ -3,7 +3,9 @@ import json { Json }
 import ./length { Length, Metres, in_metres }
 import ./place { Place, Zone }
 import ./rope { Colour, Piece, Rope }
-import ./stocktake { Thing, hardware_where, is_real, piece_of, ropes_at, times_listed }
+import ./stocktake {
+  Thing, hardware_where, is_real, piece_of, ropes_at, tenths_where, times_listed,
+}
 
 pub table Kind | one: Str    | many: Str    | title: Str {
   anchor       | "anchor"    | "anchors"    | "Anchors"
@@ -128,6 +130,9 @@ pub fn Gear.move_all(edit self, from: Place, to: Place) {
   claim from == to or @has_nothing_at(from)
   claim every kind: Kind { @total(kind) == old @total(kind) }
   claim @total_metres() == old @total_metres()
+  claim from is :bags | :written_off
+    or tenths_where(self, place => place is :rigged(_) | :left(_))
+      <= tenths_where(old self, place => place is :rigged(_) | :left(_))
   claim @items
     == (old @items).map(item => if item.place == from { Item { ..item, place: to } } else { item })
   claim @ropes.size == old @ropes.size

@@ -19,8 +19,11 @@ pub type Trip {
   pub readonly pitches: List<Pitch>,
   // The pitch that the rigger is at.
   pub readonly at: Size,
+  // Whether the deepest pitch was begun since she last headed out.
+  pub readonly is_last_pitch_new: Bool = false,
 }
   claim @at < @pitches.size
+  claim not @is_last_pitch_new or (@stage == :going_down and @pitches.size > 1)
   // No gear is on a pitch that doesn't exist, where nobody would be shown it.
   claim @gear.fits(@pitches.size)
   // The summary can't miss anything, since all that was rigged has been counted or marked.
@@ -171,13 +174,17 @@ pub fn Trip.after(self, step: Step) -> Trip {
 }
 
 fn Trip.add_pitch(edit self) {
+  proved require @stage == :going_down
+
   @pitches.push(Pitch {})
+  @is_last_pitch_new = true
   @at = @pitches.size - 1
 }
 
-// A last pitch that she only looked down isn't kept.
+// A last pitch that she only looked down isn't kept. A stripped one is blank too, but stays.
 fn Trip.head_out(edit self) {
-  if @pitches.size > 1 and @ends_blank() { _ = @pitches.pop() }
+  if @is_last_pitch_new and @ends_blank() { _ = @pitches.pop() }
+  @is_last_pitch_new = false
   @at = @pitches.size - 1
   @stage = :coming_out
 }

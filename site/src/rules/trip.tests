@@ -78,6 +78,13 @@ test "the way out starts at the deepest pitch that has anything recorded" {
   expect after([:go_down, :head_out]).pitches.size == 1
 }
 
+test "a stripped pitch is kept when she turns back down, and in a trip that an older page saved" {
+  trip = after(two_pitches + [:head_out, :move_rest(1, :bags), :rig_more])
+  expect trip.after(:head_out).pitches.size == 2
+  older = json.encode(trip).replace(`,"is_last_pitch_new":false`, "")
+  expect not older.contains("is_last") and json.try_decode<Trip>(older) == trip
+}
+
 test "a trip can't be closed until every pitch has been counted" {
   var trip = after(two_pitches + [:head_out, :move_rest(1, :bags), :move_line(red, :left(0))])
   expect not trip.allows(:close)
