@@ -1,5 +1,5 @@
 import test_tabs { BrowserTab, css, open_tab }
-import ./thumbs { numerals, open_underground, tap }
+import ./thumbs { hold, numerals, open_coming_out, open_underground, tap }
 
 with test_tabs
 
@@ -16,4 +16,20 @@ test "Undo in a tab that was frozen doesn't erase what's been counted since" {
   miss_the_work_of(other, frozen)
   tap(frozen, "Undo")
   expect numerals(frozen) == "3 0 0"
+}
+
+test "on a screen that's out of date, a press only brings it up to date" {
+  frozen = open_tab("/", browser: "frozen")
+  hold(frozen, "Go underground")
+  tap(frozen, "Rig one anchor")
+  hold(frozen, "Next pitch")
+  for button in ["Rig one sling", "Rig one sling", "Undo"] { tap(frozen, button) }
+  other = open_coming_out()
+  miss_the_work_of(other, frozen)
+
+  // These are all the ways that the trip gets changed. A slow press works on any button.
+  hold(frozen, each("Undo", "Redo", "Rig one sling", "Head out", "Pitch above"))
+  expect frozen.stored(:unsent, "trip") == other.stored(:unsent, "trip")
+  expect frozen.texts(css("main")) == other.texts(css("main"))
+  expect frozen.is_disabled("Undo") and not frozen.is_visible("Redo")
 }
