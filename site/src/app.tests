@@ -54,6 +54,11 @@ test "the tally goes on when the phone's storage is full, and she's told" {
   tap(tab, "Rig one anchor", times: 2)
   expect numerals(tab) == "2 0 0"
   expect tab.has_text(css("body"), "couldn't be saved")
+  tap(tab, "Undo")
+  tab.set_storage_full(false)
+  tap(tab, "Rig one sling")
+  tab.reload()
+  expect numerals(tab) == "1 1 0"
 }
 
 test "a pocketful of random taps doesn't break the page" {

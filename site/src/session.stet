@@ -27,15 +27,28 @@ pub live can_redo = @history.can_redo()
 
 // A step that's refused, or that changes nothing, leaves nothing to undo.
 pub fn record(step: Step) {
-  before = @saved.change(it => {
-    unchanged = copy it
-    if it.apply(step) and it != unchanged { some(unchanged) } else { none }
-  }) else return
+  before = Version { trip: @trip, caption: @caption }
+  after = @trip.after(step)
+  if after == @trip or not save(after) { return }
 
-  @history.record(Version { trip: before, caption: @caption })
-  @caption = words.caption(before, step)
+  @caption = words.caption(before.trip, step)
   @news = @caption
+  @history.record(before)
   buzz()
+}
+
+// Every change goes through here. A tab that was frozen can have missed another tab's work, and
+// then this returns false, and the page catches up instead.
+fn save(changed: Trip) -> Bool {
+  shown = @trip
+  is_saved = @saved.change(it => {
+    if it != shown { return false }
+    it = changed
+    true
+  })
+
+  if not is_saved { @news = "Not done: another tab had changed the tally" }
+  is_saved
 }
 
 // A numb thumb can't feel the glass, but a hand can feel this. Not every phone can do it.
@@ -44,24 +57,21 @@ fn buzz() {
 }
 
 // Looking at another pitch isn't a step for Undo.
-pub fn visit(pitch: Size) { _ = @saved.change(it => it.apply(:visit(pitch))) }
+pub fn visit(pitch: Size) { _ = save(@trip.after(:visit(pitch))) }
 
 pub fn undo_step() {
   var version = Version { trip: @trip, caption: @caption }
-  if not @history.undo(edit version) { return }
-  @news = "Undid: {@caption}"
-  restore(version)
+  if @history.undo(edit version) { restore(version, "Undid: {@caption}") }
 }
 
 pub fn redo_step() {
   var version = Version { trip: @trip, caption: @caption }
-  if not @history.redo(edit version) { return }
-  @news = version.caption
-  restore(version)
+  if @history.redo(edit version) { restore(version, version.caption) }
 }
 
-fn restore(version: Version) {
-  @saved.set(version.trip)
+fn restore(version: Version, message: Str) {
+  if not save(version.trip) { return }
+  @news = message
   @caption = version.caption
 }
 

@@ -1,5 +1,5 @@
 import test_tabs { BrowserTab, css, open_tab }
-import ./thumbs { hold, numerals, open_coming_out, open_underground, tap }
+import ./thumbs { hold, news, numerals, open_coming_out, open_underground, tap }
 
 with test_tabs
 
@@ -19,6 +19,7 @@ test "Undo in a tab that was frozen doesn't erase what's been counted since" {
 }
 
 test "on a screen that's out of date, a press only brings it up to date" {
+  set_time_limit(5m)
   frozen = open_tab("/", browser: "frozen")
   hold(frozen, "Go underground")
   tap(frozen, "Rig one anchor")
@@ -32,4 +33,5 @@ test "on a screen that's out of date, a press only brings it up to date" {
   expect frozen.stored(:unsent, "trip") == other.stored(:unsent, "trip")
   expect frozen.texts(css("main")) == other.texts(css("main"))
   expect frozen.is_disabled("Undo") and not frozen.is_visible("Redo")
+  expect news(frozen) == "Not done: another tab had changed the tally"
 }
