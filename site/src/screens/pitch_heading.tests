@@ -1,5 +1,5 @@
 import test_tabs { css }
-import ../thumbs { describe, news, open_underground, set_depth, tap }
+import ../thumbs { describe, hold, news, open_underground, set_depth, tap }
 
 with test_tabs
 
@@ -21,6 +21,18 @@ test "a half-written note outlasts its sheet being knocked shut" {
   tap(tab, "P1: name and note")
   tab.type("Note for tomorrow's team", "Loose flake at")
   tab.press("escape")
+  tap(tab, "P1: name and note")
+  expect tab.value("Note for tomorrow's team") == "Loose flake at"
+}
+
+test "a half-written note outlasts the phone throwing the tab away" {
+  tab = open_underground()
+  tap(tab, "P1: name and note")
+  tab.type("Note for tomorrow's team", "Loose flake at")
+  tab.hide()
+  tab.reload()
+  tab.show()
+  hold(tab, "Unlock")
   tap(tab, "P1: name and note")
   expect tab.value("Note for tomorrow's team") == "Loose flake at"
 }
