@@ -35,3 +35,25 @@ test "on a screen that's out of date, a press only brings it up to date" {
   expect frozen.is_disabled("Undo") and not frozen.is_visible("Redo")
   expect news(frozen) == "Not done: another tab had changed the tally"
 }
+
+table Field | opener: Str         | label: Str {
+  cave      | "Rename the cave"   | "Cave"
+  pitch     | "P1: name and note" | "Name"
+  note      | "P1: name and note" | "Note for tomorrow's team"
+}
+
+fn open_sheet_with(field: Field) -> BrowserTab {
+  tab = if field == :cave { open_tab("/") } else { open_underground() }
+  tap(tab, field.opener)
+  tab
+}
+
+// A battery gives the page no warning, so nothing but the typing itself may be needed.
+test "words are saved as soon as they're typed" {
+  field = each(Field.all)
+  tab = open_sheet_with(field)
+  for words in ["Loose", "Loose flake"] {
+    tab.type(field.label, words)
+    expect tab.stored(:unsent, "trip")?.contains("\"{words}\"") == true
+  }
+}
