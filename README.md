@@ -13,7 +13,8 @@ Chromium at a phone's size. It counts what you tell it, so still knot the end of
 1. **Pack.** Change the sample cave and kit to match yours, and hold *Go underground*.
 2. **Go down.** Tap a big numeral for each anchor, sling or carabiner that goes on the pitch. Pick
    its rope, and note any length that you cut off, which goes in the bags. A pitch can also have a
-   name, a depth and a note. Once it has anything at all, you can hold *Next pitch*.
+   name, a depth and a note, and words are saved as you type them. Once it has anything at all, you
+   can hold *Next pitch*.
 3. **Come out.** The pitches come deepest first. Bag each thing, or leave it in place.
 4. **Hand over.** The summary sketches what's hanging where, and can be copied or saved as text. The
    next day starts with the bags that came out and the rigging that stayed. That rigging counts as

@@ -25,17 +25,21 @@ pub live is_unreadable = @saved.is_unreadable
 pub live can_undo = @history.can_undo()
 pub live can_redo = @history.can_redo()
 
-// A step that's refused, or that changes nothing, leaves nothing to undo.
-pub fn record(step: Step) {
+// A step that's refused, or that changes nothing, leaves nothing to undo and returns false.
+pub fn record(step: Step) -> ignorable Bool {
   before = Version { trip: @trip, caption: @caption }
   after = @trip.after(step)
-  if after == @trip or not save(after) { return }
+  if after == @trip or not save(after) { return false }
 
   @caption = words.caption(before.trip, step)
   @news = @caption
   @history.record(before)
   buzz()
+  true
 }
+
+// Adds to the step that was last recorded, so that a whole note takes one Undo.
+pub fn amend(step: Step) { _ = save(@trip.after(step)) }
 
 // Every change goes through here. A tab that was frozen can have missed another tab's work, and
 // then this returns false, and the page catches up instead.

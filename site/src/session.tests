@@ -57,3 +57,15 @@ test "words are saved as soon as they're typed" {
     expect tab.stored(:unsent, "trip")?.contains("\"{words}\"") == true
   }
 }
+
+test "one Undo takes back all that was typed in a sheet, and nothing else" {
+  field = each(Field.all)
+  tab = open_sheet_with(field)
+  tab.type(field.label, "Dry")
+  for button in ["Done", field.opener] { tap(tab, button) }
+  for words in ["Dry ", "Wet in rain"] { tab.type(field.label, words) }
+  for button in ["Done", "Undo", field.opener] { tap(tab, button) }
+  expect tab.value(field.label) == "Dry"
+  for button in ["Done", "Redo", field.opener] { tap(tab, button) }
+  expect tab.value(field.label) == "Wet in rain"
+}

@@ -1,6 +1,7 @@
 import icons { Icon }
 import ../parts/buttons { Button }
 import ../parts/sheet { Sheet }
+import ../rules/step { Step }
 import ../session
 
 pub view CaveName() {
@@ -14,17 +15,20 @@ pub view CaveName() {
 }
 
 view NameSheet(on.close) {
+  var old_name = session.trip.cave
   var name = session.trip.cave
+  var is_recorded = false
 
-  fn finish() {
-    if not @name.is_blank() { session.record(:name_cave(@name.trim())) }
-    on.close()
+  fn save() {
+    kept = if @name.is_blank() { @old_name } else { @name.trim() }
+    step = Step.name_cave(kept)
+    if @is_recorded { session.amend(step) } else { @is_recorded = session.record(step) }
   }
 
-  <Sheet title="Which cave?" on.close={finish()}>
-    <form on.submit={finish()}>
+  <Sheet title="Which cave?" on.close={on.close()}>
+    <form on.input={save()} on.submit={on.close()}>
       <input aria-label="Cave" maxlength="60" value={edit @name}/>
-      <Button class="primary" on.tap={finish()}>"Done"</Button>
+      <Button class="primary" on.tap={on.close()}>"Done"</Button>
     </form>
   </Sheet>
 }

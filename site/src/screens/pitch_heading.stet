@@ -5,7 +5,7 @@ import ../parts/keypad { KeypadSheet }
 import ../parts/sheet { Sheet }
 import ../rules/entry
 import ../rules/length { in_metres }
-import ../rules/step { Pitch }
+import ../rules/step { Pitch, Step }
 import ../rules/words { pitch_number }
 import ../session
 
@@ -51,23 +51,19 @@ pub view PitchHeading(pitch: Size, details: Pitch) {
 view NoteSheet(pitch: Size, details: Pitch, on.close) {
   var name = details.name
   var note = details.note
+  var is_recorded = false
 
-  // Closing it in any way saves it, so that a stray tap outside can't lose a note.
-  fn finish() {
-    session.record(:describe_pitch(pitch, Pitch {
-      ..details,
-      name: @name.trim(),
-      note: @note.trim(),
-    }))
-
-    on.close()
+  fn save() {
+    described = Pitch { ..details, name: @name.trim(), note: @note.trim() }
+    step = Step.describe_pitch(pitch, described)
+    if @is_recorded { session.amend(step) } else { @is_recorded = session.record(step) }
   }
 
-  <Sheet title="About {pitch_number(pitch)}" on.close={finish()}>
-    <form on.submit={finish()}>
+  <Sheet title="About {pitch_number(pitch)}" on.close={on.close()}>
+    <form on.input={save()} on.submit={on.close()}>
       <label>"Name" <input maxlength="40" value={edit @name}/></label>
       <label>"Note for tomorrow's team" <textarea value={edit @note}></textarea></label>
-      <Button class="primary" on.tap={finish()}>"Done"</Button>
+      <Button class="primary" on.tap={on.close()}>"Done"</Button>
     </form>
   </Sheet>
 }
