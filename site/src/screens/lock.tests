@@ -32,6 +32,18 @@ test "putting the phone away locks it, and keeps a half-typed cut" {
   expect ropes_here(tab) == ["Red 45 m"]
 }
 
+test "Escape or Back on the lock doesn't throw away the half-typed cut beneath it" {
+  tab = open_underground()
+  rig_rope(tab, "Red 80 m")
+  tap(tab, "Cut Red 80 m")
+  key_in(tab, "3")
+  tab.hide()
+  tab.show()
+  for _ in 0..4 { tab.press("escape") }
+  hold(tab, "Unlock")
+  expect tab.texts(css(".typed")) == ["3 m"]
+}
+
 test "putting the phone away locks it all the time that she's underground, and only then" {
   tab = open_tab("/")
   stages = [("Go underground", 1), ("Head out", 1), ("Close the trip", 0), ("Pack for day 2", 0)]
