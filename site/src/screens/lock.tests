@@ -55,3 +55,16 @@ test "putting the phone away locks it all the time that she's underground, and o
     if locks == 1 { hold(tab, "Unlock") }
   }
 }
+
+test "whatever was open, the lock stays on top, and unlocking gives back the same screen" {
+  set_time_limit(5m)
+  tab = open_underground()
+  rig_rope(tab, "Red 80 m")
+  tap(tab, each("Red 80 m", "Pick another rope", "Depth?", "P1: name and note", "Lost or wrong?"))
+  before = tab.screen()
+  tab.hide()
+  tab.show()
+  for key in ["7", "escape", "escape", "escape", "escape", "7"] { tab.press(key) }
+  hold(tab, "Unlock")
+  expect tab.screen() == before
+}
