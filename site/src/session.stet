@@ -12,6 +12,7 @@ data Version { trip: Trip, caption: Text }
 
 // `:unsent` is the area that outlasts a crash, as when the cold kills a battery.
 live saved = storage.slot("trip", sample.trip(), area: :unsent, on.outside_change: start_over())
+live lock = storage.slot("is-locked", false, area: :session)
 
 var history = undo.History<Version>.new(max_steps: 300)
 var caption = ""
@@ -24,6 +25,9 @@ pub live trip = @saved.value
 pub live is_unreadable = @saved.is_unreadable
 pub live can_undo = @history.can_undo()
 pub live can_redo = @history.can_redo()
+pub live is_locked = @lock.value
+
+pub fn set_locked(is_on: Bool) { @lock.set(is_on) }
 
 // A step that's refused, or that changes nothing, leaves nothing to undo and returns false.
 pub fn record(step: Step) -> ignorable Bool {

@@ -1,7 +1,11 @@
 import widgets/dialog
+import ../session
 
 // A panel that comes up from the bottom of the screen, within reach of a thumb.
 pub view Sheet(title: Str, on.close, children: view(), ...div) {
+  // Escape and Back would reach it under the lock. What's been typed is kept by its caller.
+  if session.is_locked { return }
+
   <dialog.Sheet side={:bottom} class="panel" aria-label={title} on.close={on.close()}>
     <div class="contents" ...>
       <h2 tabindex="-1" autofocus>{title}</h2>

@@ -1,6 +1,5 @@
 // The phone spends most of a trip inside a wet oversuit. Locked, it can be read but not changed.
 import icons { Icon }
-import storage
 import widgets/dialog
 import ../parts/buttons { Button }
 import ../parts/deepest { DeepestDrop }
@@ -8,26 +7,24 @@ import ../parts/hold { HoldButton }
 import ../rules/gear { Kind }
 import ../session
 
-live lock = storage.slot("is-locked", false, area: :session)
-
 // A reload counts too, so a tab that the phone has thrown away comes back locked.
 task lock_when_put_away {
   run while session.trip.is_underground()
 
   loop {
     await Window.wait_for(["visibilitychange"])
-    if not Window.is_visible() { @lock.set(true) }
+    if not Window.is_visible() { session.set_locked(true) }
   }
 }
 
 pub view LockButton() {
-  <Button aria-label="Lock" on.tap={@lock.set(true)}><Icon name={icons.lock}/></Button>
+  <Button aria-label="Lock" on.tap={session.set_locked(true)}><Icon name={icons.lock}/></Button>
 }
 
 pub view LockScreen() {
-  if @lock.value {
+  if session.is_locked {
     // Neither Escape nor a phone's Back button unlocks it.
-    <dialog.AlertDialog class="locked" aria-label="Locked" on.close={@lock.set(true)}>
+    <dialog.AlertDialog class="locked" aria-label="Locked" on.close={session.set_locked(true)}>
       <div class="contents">
         <DeepestDrop trip={session.trip}/>
         <section class="group">
@@ -38,7 +35,7 @@ pub view LockScreen() {
             }
           </ul>
         </section>
-        <HoldButton label="Unlock" on.hold={@lock.set(false)}/>
+        <HoldButton label="Unlock" on.hold={session.set_locked(false)}/>
       </div>
     </dialog.AlertDialog>
   }

@@ -1,4 +1,4 @@
-import test_tabs { css, open_tab }
+import test_tabs { css, open_tab, wait }
 import ../thumbs { hold, key_in, numerals, open_underground, rig_rope, ropes_here, tap }
 
 with test_tabs
@@ -65,6 +65,8 @@ test "whatever was open, the lock stays on top, and unlocking gives back the sam
   tab.hide()
   tab.show()
   for key in ["7", "escape", "escape", "escape", "escape", "7"] { tab.press(key) }
-  hold(tab, "Unlock")
+  tab.finger_down("Unlock", 20.0, 20.0)
+  wait(750ms)
+  tab.finger_up()
   expect tab.screen() == before
 }
