@@ -70,3 +70,22 @@ test "a brief touch does nothing, even if its button has gone before the thumb l
   wait(1s)
   expect tab.is_visible("It all adds up") and news(tab) == "Headed out"
 }
+
+test "a touch as the phone goes to sleep isn't a hold" {
+  tab = open_coming_out()
+  tab.finger_down("Bag the rest", 20.0, 20.0)
+  tab.hide()
+  wait(1s)
+  tab.show()
+  expect news(tab) == "Headed out"
+}
+
+test "a keyboard can unlock, even if it was being asked something when the page locked" {
+  tab = open_underground()
+  tab.press_in("Head out", "enter")
+  tab.hide()
+  tab.show()
+  tab.press_in("Unlock", "enter")
+  tab.press_in("Yes", "enter")
+  expect not tab.is_visible("Unlock") and news(tab) == "Went underground"
+}
