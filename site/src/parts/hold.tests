@@ -1,5 +1,5 @@
-import test_tabs { wait }
-import ../thumbs { news, numerals, open_coming_out, open_underground, pitch_shown, tap }
+import test_tabs { open_tab, wait }
+import ../thumbs { hold, news, numerals, open_coming_out, open_underground, pitch_shown, tap }
 
 with test_tabs
 
@@ -88,4 +88,42 @@ test "a keyboard can unlock, even if it was being asked something when the page 
   tab.press_in("Unlock", "enter")
   tab.press_in("Yes", "enter")
   expect not tab.is_visible("Unlock") and news(tab) == "Went underground"
+}
+
+type Start = hold | ask
+type Interruption = put_away | padlock | another_tab
+
+test "however a large step is begun and then interrupted, it isn't taken" {
+  set_time_limit(5m)
+  (start, interruption) = (each(Start.all), each(Interruption.all))
+
+  // A question covers the padlock.
+  if (start, interruption) == (:ask, :padlock) { return }
+  other = open_underground()
+  tab = open_tab("/")
+  match start {
+    :hold => tab.finger_down("Head out", 20.0, 20.0)
+    :ask => tab.press_in("Head out", "enter")
+  }
+
+  expect tab.is_visible("Head out?") == (start == :ask)
+  match interruption {
+    :put_away => tab.hide()
+    :padlock => tab.press_in("Lock", "enter")
+    :another_tab => other.click("Rig one sling")
+  }
+
+  wait(1s)
+  tab.show()
+  expect not tab.is_visible("Head out?") and other.is_visible("Head out")
+}
+
+test "nor is an unlocking, if the phone is put away partway through it" {
+  tab = open_underground()
+  tap(tab, "Lock")
+  tab.finger_down("Unlock", 20.0, 20.0)
+  tab.hide()
+  wait(1s)
+  tab.show()
+  expect tab.is_visible("Unlock")
 }
