@@ -25,7 +25,8 @@ hardware off, or mends a miscount. Tap a rope to write it off or to undo its las
 
 ### Stray taps
 
-- The large steps have to be held. From a keyboard, they ask instead.
+- The large steps have to be held. From a keyboard, they ask instead. Locking or leaving the page
+  calls either off.
 - A second tap in the same spot within a fifth of a second is ignored.
 - Underground, the screen locks when the phone sleeps or you leave the page, and by its padlock.
   Locked, it still shows the drop and the hardware in the bags.

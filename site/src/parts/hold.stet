@@ -9,6 +9,7 @@ const hold_time = 700ms
 // it, so they're asked to confirm instead.
 pub view HoldButton(label: Str, is_primary: Bool = false, disabled: Bool = false, on.hold) {
   var is_held = false
+  var is_asking = false
   var was_let_go = false
 
   // A task stops when its button goes. An action would carry on, with no way to let go of it.
@@ -22,10 +23,18 @@ pub view HoldButton(label: Str, is_primary: Bool = false, disabled: Bool = false
     @is_held = false
   }
 
-  action ask() {
-    skip if running
+  task ask {
+    run while @is_asking
 
     if await dialog.confirm("{label}?", accept: "Yes") { await on.hold() }
+    @is_asking = false
+  }
+
+  task give_up_when_put_away {
+    run while @is_held or @is_asking
+
+    await Window.wait_for(["visibilitychange"])
+    (@is_held, @is_asking) = (false, false)
   }
 
   fn let_go() {
@@ -46,7 +55,7 @@ pub view HoldButton(label: Str, is_primary: Bool = false, disabled: Bool = false
     on.pointerup={let_go()}
     on.pointercancel={let_go()}
     on.contextmenu={event.prevent_default()}
-    on.click={if event.click_count == 0 { ask() }}
+    on.click={if event.click_count == 0 { @is_asking = true }}
   >
     <span>{label}</span>
     <small>
@@ -60,9 +69,9 @@ fn is_inside(event: PointerEvent) -> Bool {
 }
 
 pub view HoldStep(label: Str, step: Step, is_primary: Bool = false) {
-  // The key drops a hold if the button comes to mean another step partway through it.
+  // The key drops a hold if the button comes to mean another step, or the screen is locked.
   <HoldButton
-    key={step}
+    key={(step, session.is_locked)}
     label={label}
     is_primary={is_primary}
     disabled={not session.trip.allows(step)}
