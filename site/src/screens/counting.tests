@@ -61,3 +61,13 @@ test "two ropes on a pitch are counted one by one, and both show if she turns ba
   for button in ["Lost or wrong?", "Back to rigging"] { tap(tab, button) }
   expect ropes_here(tab) == ["Blue 25 m", "Green 22 m"]
 }
+
+test "a thumb that bounces as it lifts from a hold doesn't tap the next button either" {
+  tab = open_coming_out()
+  tab.finger_down("Bag the rest", 20.0, 20.0)
+  wait(750ms)
+  tab.finger_up()
+  wait(50ms)
+  tab.tap("Up to P2")
+  expect pitch_shown(tab) == "P3"
+}
