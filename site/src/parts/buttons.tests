@@ -1,5 +1,5 @@
 import test_tabs { css, wait }
-import ../thumbs { numerals, open_underground, ropes_here, tap }
+import ../thumbs { hold, numerals, open_underground, ropes_here, tap }
 
 with test_tabs
 
@@ -21,4 +21,30 @@ test "quick taps on two numerals both count, and so do quick key presses" {
   tab.click("Rig one carabiner")
   for _ in 0..2 { tab.press_in("Rig one sling", "enter") }
   expect numerals(tab) == "1 2 1"
+}
+
+test "whatever a hold uncovers, and however late the thumb lifts, a bounce there does nothing" {
+  set_time_limit(5m)
+  tab = open_underground()
+  tab.resize(360, 640)
+  tap(tab, "Rig one anchor")
+  hold(tab, "Next pitch")
+  tap(tab, "Pitch above")
+  before = tab.screen()
+  for button in ["Lost or wrong?", "Down to P2"] {
+    for time in [750ms, 3s] {
+      beneath = tab.bounding_box(button)
+      tap(tab, "Lock")
+      unlock = tab.bounding_box("Unlock")
+      (x, y) = (beneath.x + 20.0, max(beneath.y, unlock.y) + 20.0)
+      tab.finger_down("Unlock", x - unlock.x, y - unlock.y)
+      wait(time)
+      tab.finger_up()
+      wait(50ms)
+      tab.finger_down(button, x - beneath.x, y - beneath.y)
+      tab.finger_up()
+      wait(1s)
+      expect tab.screen() == before
+    }
+  }
 }
