@@ -93,3 +93,10 @@ test "a number can be typed on a real keyboard" {
   for key in ["9", "backspace", "4", "x", ".", "5", "enter"] { tab.press(key) }
   expect drop(tab) == "75.5 m"
 }
+
+test "a decimal comma is a point, and resetting the zoom isn't a zero" {
+  tab = open_tab("/")
+  tap(tab, "Pack a rope")
+  for key in ["2", "ctrl+0", ",", "5"] { tab.press(key) }
+  expect tab.texts(css(".typed")) == ["2.5 m"]
+}
