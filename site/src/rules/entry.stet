@@ -32,3 +32,12 @@ expect with_point("") == "0." and with_point("4") == "4." and with_point("4.5") 
 expect erased("4.") == "4" and erased("") == ""
 expect length_of("4.") == 4.0 and length_of("999.9") == 999.9
 expect length_of("") is none and length_of("0.0") is none and metres("0") == 0.0
+
+test "any length reads back as it was typed, with either decimal mark" (length: Length) {
+  var typed = ""
+  for key in "{length}".replace(".", each(".", ",")).chars {
+    typed = with_key(typed, "{key}") else continue
+  }
+
+  expect length_of(typed) == length
+}

@@ -100,3 +100,14 @@ test "a decimal comma is a point, and resetting the zoom isn't a zero" {
   for key in ["2", "ctrl+0", ",", "5"] { tab.press(key) }
   expect tab.texts(css(".typed")) == ["2.5 m"]
 }
+
+test "no shortcut types on a keypad, and no key puts a point in a count" {
+  tab = open_tab("/")
+  tap(tab, "8 Slings")
+  for key in ["4", ".", ","] { tab.press(key) }
+  for modifier in ["ctrl", "alt", "meta"] {
+    for digit in 0..=9 { tab.press("{modifier}+{digit}") }
+  }
+
+  expect tab.texts(css(".typed")) == ["4"]
+}
