@@ -21,16 +21,15 @@ pub view KeypadSheet(
   }
 
   // A real keyboard works too. The focus moves so that Enter accepts the number.
-  fn type_key(key: Str) {
-    @typed = entry.with_key(@typed, key) else return
+  fn type_key(event: KeyEvent) {
+    if event.ctrl or event.alt or event.meta { return }
+    number = entry.with_key(@typed, event.key) else return
+    if number.has('.') and not is_length { return }
+    @typed = number
     Window.focus("accept-number")
   }
 
-  <Sheet
-    title={title}
-    on.close={on.close()}
-    on.keydown={if is_length or event.key != "." { type_key(event.key) }}
-  >
+  <Sheet title={title} on.close={on.close()} on.keydown={type_key(event)}>
     <output class="typed" class.blank={@typed.is_empty()}>
       if @typed.is_empty() { "–" } else { {@typed} }
       if is_length { <span>" m"</span> }

@@ -16,7 +16,7 @@ pub fn erased(typed: Str) -> Text { typed.first_bytes(max(typed.size - 1, 0)) }
 // `key` is the browser's name for a key. This is none if the keypad hasn't got it.
 pub fn with_key(typed: Str, key: Str) -> Text? {
   match key {
-    "." => with_point(typed)
+    "." | "," => with_point(typed)
     "Backspace" => erased(typed)
     else => with_digit(typed, try key.to_int())
   }
