@@ -79,8 +79,8 @@ The rest is **only tested**: that each button takes the step that it names, all 
 the summary show, each change's caption, which stage may follow which, the warning of a short rope,
 the keypad, Undo and Redo, the guards against stray taps, saving, and two tabs at once. Random trips
 of three days are compared with a plain notebook in model.tests. site/test/offline.mjs opens the
-built site in Chromium, restarts that with a stalled signal and then with none, and finishes a trip.
-Getting the tally back after a crash or a dead battery is left to Stet, and has no test.
+built site in Chromium, restarts that with a stalled signal and then with none, kills it three
+seconds after a change, and finishes the trip. A real loss of power hasn't been tried.
 
 ## Where the brief was silent
 

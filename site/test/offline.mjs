@@ -1,6 +1,6 @@
 #!/usr/bin/env node
-// Opens the built site once with a signal, and then finishes a trip without one. A page test has no
-// service worker, so this drives Chromium itself. `stet test --scripts` runs it.
+// Opens the built site once with a signal, and then finishes a trip without one, despite a crash. A
+// page test has no service worker, so this drives Chromium itself. `stet test --scripts` runs it.
 import assert from "node:assert/strict";
 import { spawn } from "node:child_process";
 import { once } from "node:events";
@@ -97,12 +97,12 @@ function pageFor(call) {
 }
 
 // Each visit starts the browser afresh, so it has only what an earlier one left on the phone.
-async function visit(title, steps) {
+async function visit(title, steps, { endsInCrash = false } = {}) {
   console.log(title);
   const flags = ["--headless", "--remote-debugging-pipe", `--user-data-dir=${phone}`];
   if (process.env.STET_NO_BROWSER_SANDBOX === "1") flags.push("--no-sandbox");
   const stdio = ["ignore", "ignore", "ignore", "pipe", "pipe"];
-  const chromium = spawn(findChromium(), flags, { stdio, timeout: 6 * patienceMs });
+  const chromium = spawn(findChromium(), flags, { stdio, detached: true, timeout: 6 * patienceMs });
   const exit = once(chromium, "exit");
   const send = connect(chromium);
   try {
@@ -118,7 +118,9 @@ async function visit(title, steps) {
     assert.equal((await call("Page.navigate", { url })).result.errorText, undefined);
     await steps(pageFor(call));
   } finally {
-    send("Browser.close").catch(() => chromium.kill());
+    // The minus takes in all of this browser's processes, so that none can finish a save.
+    if (endsInCrash) process.kill(-chromium.pid, "SIGKILL");
+    else send("Browser.close").catch(() => chromium.kill());
     await exit;
   }
 }
@@ -155,6 +157,14 @@ try {
     await page.until(true, async () => (await fetch("icon.png")).ok);
     await page.until(false, () => "vibrate" in navigator);
     await page.press("Head out", "Yes", "Leave Blue 55 m", "Leave one anchor");
+    await page.shows(".news p", "+1 anchor staying on P1");
+
+    // This lets a save reach the disk, and is too short for the browser's plain storage.
+    await sleep(3000);
+  }, { endsInCrash: true });
+
+  await visit("After the browser was killed, with no signal", async (page) => {
+    await page.shows(".tally .numeral small", "1 staying", "0 staying", "0 staying");
     await page.press("Close the trip", "Yes");
     await page.shows(".news p", "Trip closed");
     await page.shows(".hanging > *", "P1", "Blue 55 m", "1 anchor");
