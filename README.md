@@ -55,13 +55,17 @@ can't change them too.
   gear that it names. Each metre that the pitches gain comes out of the bags, and rope that's
   written off stays so until you bag it (moves.stet).
 - **The deepest drop is true.** One piece in the bags covers both it and the knots, and none reaches
-  further. If none is longer than the knots, it's 0 (reach.stet).
+  further. If none is longer than the knots, it's 0 (reach.stet). The allowance is always the one
+  that you last set, on another day or in another cave too (knots.stet).
 - **A trip can't close with anything uncounted,** and on the way out it can as soon as all is
   counted. Until then, the next pitch to count is the deepest that needs it (closing.stet). Whatever
-  is rigged can be bagged, left or written off on the way out (moves.stet).
-- **No gear is on a pitch that doesn't exist,** and a pitch keeps its name, depth and note until you
-  change them or start another cave. Once you've started out with a pitch in the list, only starting
-  another cave removes it, even if it's stripped bare (closing.stet).
+  is rigged can be bagged, left or written off on the way out (moves.stet). Heading out takes you to
+  the deepest pitch, and no step moves a closed trip's gear but starting the next day
+  (closing.stet).
+- **No gear is on a pitch that doesn't exist,** and a pitch keeps the name, depth and note that you
+  give it until you change them or start another cave. If a pitch is listed on the way out, only
+  starting another cave removes it, even once it's stripped bare (closing.stet). Going down, a last
+  pitch that's rigged can always be followed by another (moves.stet).
 - **Tomorrow's team finds each thing where it was left.** Each pitch and the bags have the same
   hardware, and ropes of the same colours and lengths, and what was written off is gone. Packing
   changes only the bags, and starting another cave keeps just the bags (overnight.stet).
@@ -69,8 +73,8 @@ can't change them too.
   colour and length, and no other. The counts of hardware are right too (gear.stet).
 
 **The proofs stop** at those values and lists. They say nothing of the views and the text that are
-made from them, or of the Undo button, which puts back an earlier trip. They cover calls that
-return, and don't show that a call can't panic.
+made from them, or of the Undo button, which puts back an earlier trip. Taking a step and working
+out the deepest drop can't panic, unless the day's number overflows. That isn't shown of other calls.
 
 A saved trip is **checked as it's read**. If a rope's pieces don't add up, or gear is on a pitch
 that doesn't exist, or it's closed with something uncounted, the page says that it couldn't be read.

@@ -24,6 +24,24 @@ pub proof fn nothing_hangs_below_the_last_pitch(trip: Trip, pitch: Size) {
     and stocktake.is_empty(trip.gear, :left(pitch))
 }
 
+// The summary may already have been handed on, so its gear changes only if the count is reopened.
+pub proof fn a_closed_trip_keeps_its_gear(trip: Trip, step: Step) {
+  require trip.stage == :closed and step != :next_day
+  claim trip.after(step).gear == trip.gear
+}
+
+pub proof fn the_way_out_starts_at_the_deepest_pitch(trip: Trip) {
+  require trip.stage == :going_down
+
+  spec turned = trip.after(:head_out)
+  claim turned.stage == :coming_out and turned.at == turned.pitches.size - 1
+}
+
+pub proof fn a_pitch_takes_the_details_that_she_gives_it(trip: Trip, pitch: Size, details: Pitch) {
+  require pitch < trip.pitches.size
+  claim trip.after(:describe_pitch(pitch, details)).pitches.get(pitch) == details
+}
+
 // A note may be the only warning of a loose block, and heading out does drop a blank pitch.
 pub proof fn a_pitch_keeps_its_details(trip: Trip, step: Step, pitch: Size) {
   require pitch < trip.pitches.size and trip.pitches[pitch] != Pitch {}

@@ -18,6 +18,15 @@ pub proof fn hardware_can_be_rigged_just_if_it_is_in_the_bags(trip: Trip, kind: 
     == any item in trip.gear.items { item.kind == kind and item.place == :bags }
 }
 
+// So the cave can go on for as long as the gear does.
+pub proof fn a_rigged_pitch_can_be_followed_by_another(trip: Trip) {
+  require trip.stage == :going_down
+  require not stocktake.is_empty(trip.gear, :rigged(trip.pitches.size - 1))
+
+  spec deeper = trip.after(:add_pitch)
+  claim deeper.pitches.size == trip.pitches.size + 1 and deeper.at == trip.pitches.size
+}
+
 // So the way out can always be finished.
 pub proof fn whatever_is_rigged_can_be_counted(trip: Trip, pitch: Size, to: Place) {
   require trip.stage == :coming_out and (to is :bags | :written_off or to == :left(pitch))
@@ -131,4 +140,11 @@ pub proof fn the_other_steps_move_nothing(trip: Trip, step: Step) {
   require step is not :move_item(_, _, _) | :move_line(_, _) | :move_rest(_, _)
   require step is not :cut(_, _) | :undo_cut(_) | :next_day
   claim trip.after(step).gear == trip.gear
+}
+
+pub fn no_step_panics(edit trip: Trip, step: Step) {
+  require trip.day < Int.max_value()
+  claim never panics
+
+  _ = trip.apply(step)
 }

@@ -8,6 +8,7 @@ pub fn reach(length: Length, allowance: Allowance) -> Metres {
 }
 
 pub fn deepest_drop(gear: Gear, allowance: Allowance) -> Metres {
+  claim never panics
   claim result >= 0.0
 
   // No rope in the bags reaches further.
