@@ -34,6 +34,9 @@ test "a saved rope whose pieces don't add up isn't believed" {
   tab.store(:unsent, "trip", saved.replace(`[{"length":55`, `[{"length":95`))
   tab.reload()
   expect drop(tab) == "77 m" and tab.has_text(css(".alarm"), "couldn't be read")
+  tap(tab, "Unpack Red 80 m")
+  tab.reload()
+  expect drop(tab) == "52 m" and tab.count(css(".alarm")) == 0
 }
 
 test "a saved summary with a rope that's uncounted, or on no pitch, isn't believed" {
