@@ -8,6 +8,21 @@ It has no server. It saves on the phone, and once it's been opened over HTTPS it
 a signal. It's written in Stet, whose pages are experimental, and has been tried only in desktop
 Chromium at a phone's size. It counts what you tell it, so still knot the end of the rope.
 
+## Questions for the owner
+
+- **Should the kit be correctable underground?** A sling or a rope that was never entered can't be
+  added there, so it can't be rigged. Undo goes back to the packing only until a reload. Allowing it
+  would let "went down" change during a trip.
+- **Should earlier summaries be kept?** *Pack for day 2* replaces day 1's, and its list of what was
+  written off goes with it, unless it was copied or saved first.
+- **Should the summary be guarded too?** It doesn't lock, and one tap on Undo reopens the count,
+  where *Reopen the count* has to be held. Redo mends that until a reload.
+- **Are two ropes on a pitch end to end?** The warning of a short rope adds them up, so two short
+  ropes side by side aren't flagged. The list to pick from judges each rope alone, so it calls a
+  second rope short even if the two would reach.
+- **Should a cut be undone on to a piece that's written off?** Today that writes off the offcut too,
+  as its sheet says. It could be refused until the piece is bagged again.
+
 ## Using it
 
 1. **Pack.** Change the sample cave and kit to match yours, and hold *Go underground*.
@@ -32,6 +47,7 @@ hardware off, or mends a miscount. Tap a rope to write it off or to undo its las
   Locked, it still shows the drop and the hardware in the bags.
 - Each change is named at the top, and Undo goes back 300 of them. A reload, or a change in another
   tab, keeps the tally but empties Undo. A cut can still be undone from its rope.
+- If a tab has missed another tab's changes, its next press only brings it up to date, and says so.
 
 ## The rules that it keeps
 
@@ -74,7 +90,7 @@ can't change them too.
 
 **The proofs stop** at those values and lists. They say nothing of the views and the text that are
 made from them, or of the Undo button, which puts back an earlier trip. Taking a step and working
-out the deepest drop can't panic, unless the day's number overflows. That isn't shown of other calls.
+out the deepest drop can't panic, unless the day's number overflows. Other calls aren't covered.
 
 A saved trip is **checked as it's read**. If a rope's pieces don't add up, or gear is on a pitch
 that doesn't exist, or it's closed with something uncounted, the page says that it couldn't be read.
