@@ -10,11 +10,6 @@ Chromium at a phone's size. It counts what you tell it, so still knot the end of
 
 ## Questions for the owner
 
-- **Should the kit be correctable underground?** A sling or a rope that was never entered can't be
-  added there, so it can't be rigged. Undo goes back to the packing only until a reload. Allowing it
-  would let "went down" change during a trip.
-- **Should earlier summaries be kept?** *Pack for day 2* replaces day 1's, and its list of what was
-  written off goes with it, unless it was copied or saved first.
 - **Should the summary be guarded too?** It doesn't lock, and one tap on Undo reopens the count,
   where *Reopen the count* has to be held. Redo mends that until a reload.
 - **Are two ropes on a pitch end to end?** The warning of a short rope adds them up, so two short
@@ -109,6 +104,8 @@ seconds after a change, and finishes the trip. A real loss of power hasn't been 
   from is now. That's refused while the offcut hangs or is written off, since it would change that
   count too. The next day, each piece is a rope of its own.
 - The kit can't be changed underground, except by undoing back to the packing. The allowance can.
+- Earlier summaries aren't kept. *Pack for day 2* replaces day 1's, with its list of what was written
+  off, so copy or save it first.
 - Heading out forgets a pitch that you've just begun, if it has no gear, name, depth or note.
 - A rope that seems too short for its pitch is flagged and not refused, since a depth is often a
   guess.
