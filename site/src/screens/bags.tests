@@ -1,5 +1,7 @@
 import test_tabs { css }
-import ../thumbs { drop, key_in, ledger_rows, open_coming_out, open_underground, tap }
+import ../thumbs {
+  cut, drop, key_in, ledger_rows, open_coming_out, open_underground, rig_rope, tap,
+}
 
 with test_tabs
 
@@ -31,4 +33,38 @@ test "a damaged end is cut off and written off, and the cut can be undone once i
   tap(tab, "Red 2.5 m")
   tap(tab, "Undo the last cut")
   expect drop(tab) == "77 m" and ledger_rows(tab)[0] == "Rope, m 197 0 0 197"
+}
+
+test "a cut can't be undone on to a piece that's written off, until that's bagged again" {
+  tab = open_underground()
+  rig_rope(tab, "Red 80 m")
+  cut(tab, "Red 80 m", "60")
+  for button in ["Red 20 m", "Write it off", "Bags"] { tap(tab, button) }
+  for piece in ["Red 60 m", "Red 20 m"] {
+    tap(tab, piece)
+    expect tab.is_disabled("Undo the last cut")
+    expect tab.texts(css(".outcome")) == ["The 20 m piece is written off. Bag it first."]
+    tap(tab, "Close")
+  }
+
+  expect drop(tab) == "57 m" and ledger_rows(tab)[0] == "Rope, m 177 0 20 197"
+  for button in ["Red 20 m", "Put it back in the bags", "Red 60 m", "Undo the last cut"] {
+    tap(tab, button)
+  }
+
+  expect tab.texts(css(".rope", showing: "Red")) == ["Red 80 m reaches 77 m"]
+  expect drop(tab) == "77 m"
+}
+
+test "a cut can be undone while another piece of that rope is written off" {
+  tab = open_underground()
+  for button in ["Bags", "Red 80 m", "Cut a length off"] { tap(tab, button) }
+  key_in(tab, "10")
+  for button in ["Note the cut", "Red 10 m", "Write it off"] { tap(tab, button) }
+  for button in ["Red 70 m", "Cut a length off"] { tap(tab, button) }
+  key_in(tab, "30")
+  for button in ["Note the cut", "Red 30 m", "Undo the last cut"] { tap(tab, button) }
+  expect tab.texts(css(".rope", showing: "Red"))
+    == ["Red 70 m reaches 67 m", "Red 10 m written off"]
+  expect drop(tab) == "67 m" and ledger_rows(tab)[0] == "Rope, m 187 0 10 197"
 }
