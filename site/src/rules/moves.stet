@@ -90,6 +90,14 @@ pub proof fn rope_stays_written_off_until_she_bags_it(trip: Trip, step: Step, id
   }
 }
 
+// Nor may good rope be written off as a side effect, whether of undoing a cut or of any other step.
+pub proof fn only_a_move_changes_how_much_rope_is_written_off(trip: Trip, step: Step) {
+  require trip.stage is :going_down | :coming_out
+    and step is not :move_line(_, _) | :move_rest(_, _)
+  claim tenths_where(trip.after(step).gear, place => place == :written_off)
+    == tenths_where(trip.gear, place => place == :written_off)
+}
+
 pub proof fn a_tap_moves_just_one(
   trip: Trip,
   kind: Kind,
