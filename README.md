@@ -15,8 +15,6 @@ Chromium at a phone's size. It counts what you tell it, so still knot the end of
 - **Are two ropes on a pitch end to end?** The warning of a short rope adds them up, so two short
   ropes side by side aren't flagged. The list to pick from judges each rope alone, so it calls a
   second rope short even if the two would reach.
-- **Should a cut be undone on to a piece that's written off?** Today that writes off the offcut too,
-  as its sheet says. It could be refused until the piece is bagged again.
 
 ## Using it
 
@@ -60,7 +58,9 @@ can't change them too.
 - **Undoing a cut restores that one rope.** Done at once, it gives back exactly the trip as it was.
   Done later, it changes no hardware, no other rope, and no piece but the two that it joins. It
   never shortens a hanging rope or takes one off its pitch. Underground, a rope's latest cut can be
-  undone just when its offcut is in the bags (cuts.stet).
+  undone just when its offcut is in the bags and the other piece isn't written off (cuts.stet).
+  Undoing it never changes how much rope is written off, and nor does any step underground but a
+  move (moves.stet).
 - **Nothing is rigged that the bags don't hold.** Hardware or a piece of rope gets on to a pitch
   only from the bags, and underground, whatever they do hold can be rigged. A move takes just the
   gear that it names. Each metre that the pitches gain comes out of the bags, and rope that's
@@ -101,8 +101,9 @@ seconds after a change, and finishes the trip. A real loss of power hasn't been 
 
 - Lengths are in tenths of a metre, up to 999.9 m.
 - A rope's cuts are undone latest first, and the joined rope is wherever the piece that it was cut
-  from is now. That's refused while the offcut hangs or is written off, since it would change that
-  count too. The next day, each piece is a rope of its own.
+  from is now. That's refused while the offcut hangs or either piece is written off, since it would
+  change that count too, and the sheet says which to bag first. The next day, each piece is a rope
+  of its own.
 - The kit can't be changed underground, except by undoing back to the packing. The allowance can.
 - Earlier summaries aren't kept. *Pack for day 2* replaces day 1's, with its list of what was written
   off, so copy or save it first.

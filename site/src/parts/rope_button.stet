@@ -57,10 +57,17 @@ view RopeSheet(line: Line, on.cut, on.close) {
 fn undoing_cut(rope: Rope) -> Text {
   offcut = rope.pieces[rope.pieces.size - 1]
   kept = rope.pieces[offcut.cut_from]
-  if not rope.can_undo_cut() {
-    return "The {in_metres(offcut.length)} offcut is {whereabouts(offcut.place)}. Bag it first."
+  if rope.can_undo_cut() {
+    both = "{in_metres(kept.length)} and {in_metres(offcut.length)}"
+    joined = in_metres(kept.length + offcut.length)
+    return "{both} become one {joined} rope, {whereabouts(kept.place)}."
   }
 
-  both = "{in_metres(kept.length)} and {in_metres(offcut.length)}"
-  "{both} become one {in_metres(kept.length + offcut.length)} rope, {whereabouts(kept.place)}."
+  about_kept = "{in_metres(kept.length)} piece is {whereabouts(kept.place)}"
+  about_offcut = "{in_metres(offcut.length)} offcut is {whereabouts(offcut.place)}"
+  match (kept.place, offcut.place) {
+    (:written_off, :bags) => "The {about_kept}. Bag it first."
+    (:written_off, _) => "The {about_kept}, and the {about_offcut}. Bag both first."
+    else => "The {about_offcut}. Bag it first."
+  }
 }

@@ -37,11 +37,13 @@ pub proof fn a_cut_touches_only_that_rope(trip: Trip, id: PieceId, offcut: Lengt
   }
 }
 
-pub proof fn a_cut_can_be_undone_just_if_its_offcut_is_in_the_bags(trip: Trip, rope: Size) {
+pub proof fn a_cut_can_be_undone_just_if_both_pieces_are_free(trip: Trip, rope: Size) {
   require rope < trip.gear.ropes.size
 
   spec pieces = trip.gear.ropes[rope].pieces
-  spec is_free = pieces.size > 1 and pieces[pieces.size - 1].place == :bags
+  spec offcut = pieces[pieces.size - 1]
+  spec is_free =
+    pieces.size > 1 and offcut.place == :bags and pieces[offcut.cut_from].place != :written_off
   claim trip.allows(:undo_cut(rope)) == (is_free and trip.stage is :going_down | :coming_out)
 }
 

@@ -158,7 +158,7 @@ fn Notebook.undo_cut(edit self, rope: Size) -> Bool {
   at = @cuts.find_last_where(cut => cut.kept.rope == rope) else return false
   (spot, kept) = @find(@cuts[at].kept)
   (offcut_spot, offcut) = @find(@cuts[at].offcut)
-  if @stage is :packing | :closed or offcut_spot != :bags { return false }
+  if @stage is :packing | :closed or offcut_spot != :bags or spot == :lost { return false }
   _ = @cuts.remove(at)
   @cross_out(offcut.label)
   @put(spot, Strand { ..kept, length: kept.length + offcut.length })

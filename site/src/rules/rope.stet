@@ -82,8 +82,10 @@ pub fn Rope.cut(edit self, at: Size, offcut: Length) {
 }
 
 // An offcut that's hanging, or written off, can't be taken back without changing that count too.
+// And joining it to a piece that's written off would write off good rope.
 pub fn Rope.can_undo_cut(self) -> Bool {
-  @pieces.size > 1 and @pieces[@pieces.size - 1].place == :bags
+  offcut = @pieces[@pieces.size - 1]
+  @pieces.size > 1 and offcut.place == :bags and @pieces[offcut.cut_from].place != :written_off
 }
 
 // Joins the latest offcut back on to the piece that it came from, wherever that is now.

@@ -82,6 +82,18 @@ test "undoing a cut can't hang an offcut that was written off" {
   expect tab.is_visible("The 60 m offcut is written off. Bag it first.")
 }
 
+test "if both pieces are in the way of undoing a cut, the sheet names both" {
+  tab = open_underground()
+  rig_rope(tab, "Red 80 m")
+  cut(tab, "Red 80 m", "60")
+  for button in ["Red 20 m", "Write it off"] { tap(tab, button) }
+  rig_rope(tab, "Red 60 m")
+  tap(tab, "Red 60 m")
+  expect tab.is_disabled("Undo the last cut")
+  expect tab.texts(css(".outcome"))
+    == ["The 20 m piece is written off, and the 60 m offcut is on P1. Bag both first."]
+}
+
 test "a sheet closes when another tab moves on, so that it can't rig the wrong pitch" {
   first = open_underground()
   tap(first, "Rig one anchor")
