@@ -1,7 +1,7 @@
 import test_tabs { css, open_tab }
 import ../thumbs {
   cut, drop, hold, in_bags, key_in, numerals, open_underground, open_with_offcuts, rig_rope,
-  ropes_here, tap,
+  ropes_here, set_depth, tap,
 }
 
 with test_tabs
@@ -102,4 +102,31 @@ test "a sheet closes when another tab moves on, so that it can't rig the wrong p
   expect first.count(css("dialog")) == 1
   hold(second, "Next pitch")
   expect first.count(css("dialog")) == 0
+}
+
+test "the list judges a second rope together with the first" {
+  tab = open_underground()
+  set_depth(tab, "60")
+  tap(tab, "Pick a rope")
+  expect tab.texts(css("dialog small")) == ["reaches 77 m", "8 m short", "23 m short", "41 m short"]
+  for button in ["Rig Yellow 40 m", "Pick another rope"] { tap(tab, button) }
+  expect tab.texts(css("dialog .rope"))
+    == ["Red 80 m reaches 114 m in all", "Blue 55 m reaches 89 m in all", "Green 22 m 4 m short"]
+  tap(tab, "Rig Green 22 m")
+  expect tab.texts(css(".alarm")) == ["The rope may be 4 m short."]
+}
+
+test "two ropes that just reach aren't short, and nor are any on a pitch with no depth" {
+  tab = open_underground()
+  rig_rope(tab, "Yellow 40 m")
+  for (depth, verdict) in [
+    ("", "reaches 56 m in all"),
+    ("56", "reaches 56 m in all"),
+    ("56.1", "0.1 m short"),
+  ] {
+    if not depth.is_empty() { set_depth(tab, depth) }
+    tap(tab, "Pick another rope")
+    expect tab.texts(css("dialog .rope", showing: "Green")) == ["Green 22 m {verdict}"]
+    tap(tab, "Cancel")
+  }
 }
