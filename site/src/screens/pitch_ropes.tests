@@ -1,4 +1,5 @@
 import test_tabs { css, open_tab }
+import ../drawn { Rigged, open_trip }
 import ../thumbs {
   cut, drop, hold, in_bags, key_in, numerals, open_underground, open_with_offcuts, rig_rope,
   ropes_here, set_depth, tap,
@@ -129,4 +130,15 @@ test "two ropes that just reach aren't short, and nor are any on a pitch with no
     expect tab.texts(css("dialog .rope", showing: "Green")) == ["Green 22 m {verdict}"]
     tap(tab, "Cancel")
   }
+}
+
+test "whatever hangs there, the list gives just the warning that rigging a rope leaves" (
+  rigged: Rigged,
+) {
+  set_time_limit(5m)
+  tab = open_trip(rigged.trip())
+  tap(tab, if rigged.ropes.is_empty() { "Pick a rope" } else { "Pick another rope" })
+  foretold = tab.texts(css("dialog small", showing: "short"))
+  tap(tab, css("dialog .rope"))
+  expect tab.texts(css(".alarm")) == foretold.map(short => "The rope may be {short}.")
 }

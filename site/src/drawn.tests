@@ -1,0 +1,41 @@
+// Trips that are made from plain values, so that a page test can draw them at random.
+import json
+import test_tabs { BrowserTab, open_tab }
+import ./rules/gear { PieceId }
+import ./rules/length { Allowance, Length }
+import ./rules/rope { Colour }
+import ./rules/step { Pitch, Step }
+import ./rules/trip { Trip }
+
+pub data HungRope { colour: Colour, length: Length, is_staying: Bool = false }
+
+// What's on P1. The bags hold just the spare rope.
+pub data Rigged {
+  ropes: List<HungRope>,
+  depth: Length?,
+  allowance: Allowance = 3.0,
+  spare: Length = 10.0,
+}
+
+// It ends going down, after turning back, since only then can a rope be marked as staying.
+pub fn Rigged.trip(self) -> Trip {
+  var steps = @ropes.map(rope => Step.pack_rope(rope.colour, rope.length))
+  steps.extend([:pack_rope(:white, @spare), :go_down, :head_out])
+  for at, rope in @ropes {
+    id = PieceId { rope: at, piece: 0 }
+    steps.push(:move_line(id, :rigged(0)))
+    if rope.is_staying { steps.push(:move_line(id, :left(0))) }
+  }
+
+  steps.extend([:rig_more, :describe_pitch(0, Pitch { depth: @depth })])
+  var trip = Trip("A drawn cave", @allowance)
+  for step in steps { expect trip.apply(step) }
+
+  trip
+}
+
+pub fn open_trip(trip: Trip) -> BrowserTab {
+  tab = open_tab("/")
+  tab.store(:unsent, "trip", json.encode(trip))
+  tab
+}
