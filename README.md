@@ -12,9 +12,6 @@ Chromium at a phone's size. It counts what you tell it, so still knot the end of
 
 - **Should the summary be guarded too?** It doesn't lock, and one tap on Undo reopens the count,
   where *Reopen the count* has to be held. Redo mends that until a reload.
-- **Are two ropes on a pitch end to end?** The warning of a short rope adds them up, so two short
-  ropes side by side aren't flagged. The list to pick from judges each rope alone, so it calls a
-  second rope short even if the two would reach.
 
 ## Using it
 
@@ -68,6 +65,8 @@ can't change them too.
 - **The deepest drop is true.** One piece in the bags covers both it and the knots, and none reaches
   further. If none is longer than the knots, it's 0 (reach.stet). The allowance is always the one
   that you last set, on another day or in another cave too (knots.stet).
+- **A pitch is short by just what its ropes lack.** It's short just when it has a depth and some
+  rope, and those ropes, each less its knots, come to less than that depth (reach.stet, trip.stet).
 - **A trip can't close with anything uncounted,** and on the way out it can as soon as all is
   counted. Until then, the next pitch to count is the deepest that needs it (closing.stet). Whatever
   is rigged can be bagged, left or written off on the way out (moves.stet). Heading out takes you to
@@ -110,6 +109,10 @@ seconds after a change, and finishes the trip. A real loss of power hasn't been 
 - Heading out forgets a pitch that you've just begun, if it has no gear, name, depth or note.
 - A rope that seems too short for its pitch is flagged and not refused, since a depth is often a
   guess.
+- The ropes on a pitch hang end to end, and each loses the allowance for knots. **Ropes side by side
+  aren't allowed for,** so two short ones hung that way may not be flagged.
+- The list to pick from judges each rope together with any that's rigged or staying on the pitch. It
+  says "4 m short" if rigging it would leave that warning, and otherwise "reaches 89 m in all".
 
 ## The code
 

@@ -34,8 +34,10 @@ pub fn Rigged.trip(self) -> Trip {
   trip
 }
 
+pub fn show_trip(tab: BrowserTab, trip: Trip) { tab.store(:unsent, "trip", json.encode(trip)) }
+
 pub fn open_trip(trip: Trip) -> BrowserTab {
   tab = open_tab("/")
-  tab.store(:unsent, "trip", json.encode(trip))
+  show_trip(tab, trip)
   tab
 }

@@ -1,10 +1,11 @@
 // All the rope and hardware on a trip, and where each piece of it is.
 import json { Json }
-import ./length { Length, Metres, in_metres }
+import ./length { Allowance, Length, Metres, in_metres }
 import ./place { Place, Zone }
 import ./rope { Colour, Piece, Rope }
 import ./stocktake {
-  Thing, hardware_where, is_real, piece_of, ropes_at, tenths_where, times_listed,
+  Thing, hardware_where, has_rope, is_real, listed_past_knots, piece_of, ropes_at, tenths_hung,
+  tenths_past_knots, tenths_where, times_listed,
 }
 
 pub table Kind | one: Str    | many: Str    | title: Str {
@@ -61,6 +62,10 @@ pub fn Gear.lines_at(self, place: Place) -> List<Line> {
   }
 
   claim every at in 1..result.size { result[at - 1].length >= result[at].length }
+  claim result.is_empty() == not has_rope(self, place)
+  claim every allowance: Allowance {
+    listed_past_knots(result, allowance) == tenths_past_knots(self, place, allowance)
+  }
 
   var lines = List<Line>()
   for rope_at, rope in @ropes {
@@ -85,6 +90,11 @@ pub fn Gear.lines_on(self, pitch: Size) -> List<Line> {
   claim every id: PieceId {
     place = piece_of(self, id)?.place
     times_listed(result, id) == Int(place == :rigged(pitch) or place == :left(pitch))
+  }
+
+  claim result.is_empty() == not (has_rope(self, :rigged(pitch)) or has_rope(self, :left(pitch)))
+  claim every allowance: Allowance {
+    listed_past_knots(result, allowance) == tenths_hung(self, pitch, allowance)
   }
 
   (@lines_at(:rigged(pitch)) + @lines_at(:left(pitch))).sorted_by(

@@ -1,6 +1,7 @@
 // The largest figure on the screen: the deepest single drop that can still be rigged.
 import ./gear { Gear }
 import ./length { Allowance, Length, Metres }
+import ./stocktake { tenths_hung }
 
 // How far down one piece of rope reaches once its knots are tied.
 pub fn reach(length: Length, allowance: Allowance) -> Metres {
@@ -31,9 +32,15 @@ pub fn deepest_drop(gear: Gear, allowance: Allowance) -> Metres {
   deepest
 }
 
+// The ropes on a pitch hang end to end, and each needs its own knots.
+pub fn reach_on(gear: Gear, pitch: Size, allowance: Allowance) -> Metres {
+  claim result.units == tenths_hung(gear, pitch, allowance)
+
+  Metres.units(gear.lines_on(pitch).sum(line => reach(line.length, allowance).units))
+}
+
 // How far the ropes on a pitch stop above its floor. It's none if they reach, or if there are none.
 pub fn shortfall(gear: Gear, pitch: Size, depth: Length, allowance: Allowance) -> Metres? {
-  lines = gear.lines_on(pitch)
-  reached = Metres.units(lines.sum(line => reach(line.length, allowance).units))
-  if lines.is_empty() or reached >= depth { none } else { depth - reached }
+  reached = reach_on(gear, pitch, allowance)
+  if reached >= depth or gear.lines_on(pitch).is_empty() { none } else { depth - reached }
 }

@@ -22,3 +22,8 @@ test "each rope on a pitch needs its own knots" {
   expect shortfall(gear, 0, 24.0, 3.0) is none and shortfall(gear, 0, 24.5, 3.0) == 0.5
   expect shortfall(gear, 1, 24.5, 3.0) is none
 }
+
+test "a scrap that would be all knots takes nothing from the rope above it" {
+  gear = Gear { ropes: [Rope(:red, 20.0, place: :rigged(0)), Rope(:blue, 1.0, place: :rigged(0))] }
+  expect reach_on(gear, 0, 3.0) == 17.0
+}

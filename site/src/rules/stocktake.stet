@@ -1,7 +1,7 @@
 // How the claims look at the gear. These read each item and each piece for themselves, and mustn't
 // share a helper with the code, or one slip would change both. Nothing here runs in the page.
 import ./gear { Gear, Item, Kind, Line, PieceId }
-import ./length { Length }
+import ./length { Allowance, Length }
 import ./place { Place }
 import ./rope { Colour, Piece, Rope }
 
@@ -34,6 +34,30 @@ pub spec fn tenths_where(gear: Gear, is_there: fn(Place) -> Bool) -> Int {
   } else {
     0
   }))
+}
+
+// What's left of the rope in a place, once each piece has had its knots tied.
+pub spec fn tenths_past_knots(gear: Gear, place: Place, allowance: Allowance) -> Int {
+  gear.ropes.sum(rope => rope.pieces.sum(piece => if piece.place == place {
+    max(piece.length.units - allowance.units, 0)
+  } else {
+    0
+  }))
+}
+
+pub spec fn tenths_hung(gear: Gear, pitch: Size, allowance: Allowance) -> Int {
+  tenths_past_knots(gear, :rigged(pitch), allowance)
+    + tenths_past_knots(gear, :left(pitch), allowance)
+}
+
+pub spec fn listed_past_knots(lines: [Line], allowance: Allowance) -> Int {
+  lines.sum(line => max(line.length.units - allowance.units, 0))
+}
+
+pub spec fn has_rope(gear: Gear, place: Place) -> Bool {
+  any rope in gear.ropes {
+    any piece in rope.pieces { piece.place == place }
+  }
 }
 
 pub spec fn piece_of(gear: Gear, id: PieceId) -> Piece? {

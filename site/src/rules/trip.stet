@@ -1,11 +1,12 @@
 // One day's trip, from packing the bags to the closing summary.
 import json { Json }
 import ./gear { Gear, Kind, PieceId }
-import ./length { Allowance }
+import ./length { Allowance, Metres }
 import ./place { Place }
+import ./reach
 import ./rope { Rope }
 import ./step { Pitch, Step }
-import ./stocktake
+import ./stocktake { has_rope, tenths_hung }
 
 pub type Stage = packing | going_down | coming_out | closed
 pub Stage is Json
@@ -40,6 +41,19 @@ pub fn Trip.new(cave: Str, allowance: Allowance) -> Trip {
 pub fn Trip.is_underground(self) -> Bool { @stage is :going_down | :coming_out }
 
 pub fn Trip.is_counted(self, pitch: Size) -> Bool { @gear.has_nothing_at(:rigged(pitch)) }
+
+// Whatever says that a pitch's rope is short has to go by this, so that they all agree.
+pub fn Trip.shortfall(self, pitch: Size) -> Metres? {
+  spec is_roped = has_rope(@gear, :rigged(pitch)) or has_rope(@gear, :left(pitch))
+  spec hung = tenths_hung(@gear, pitch, @allowance)
+  claim if is_roped and @pitches[pitch].depth is some(depth) and hung < depth.units {
+    result is some(short) and short.units == depth.units - hung
+  } else {
+    result is none
+  }
+
+  reach.shortfall(@gear, pitch, try @pitches[pitch].depth, @allowance)
+}
 
 // The way out takes the pitches in reverse, so this is the deepest that still has to be counted.
 pub fn Trip.next_to_count(self) -> Size? {

@@ -62,6 +62,6 @@ pub fn hardware(count: fn(Kind) -> Size) -> List<Text> {
 
 // It says "may", since a pitch's depth is often a guess.
 pub fn warning(trip: Trip, pitch: Size) -> Text? {
-  short = try reach.shortfall(trip.gear, pitch, try trip.pitches[pitch].depth, trip.allowance)
+  short = try trip.shortfall(pitch)
   "The rope may be {in_metres(short)} short."
 }

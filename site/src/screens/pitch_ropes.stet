@@ -7,7 +7,7 @@ import ../parts/rope_tag { RopeTag }
 import ../parts/sheet { Sheet }
 import ../rules/gear { Line }
 import ../rules/length { in_metres }
-import ../rules/reach { reach }
+import ../rules/reach { reach_on }
 import ../rules/words { pitch_number }
 import ../session
 
@@ -50,7 +50,6 @@ view RopePicker(pitch: Size, on.close) {
 
   <Sheet title="Which rope is on {pitch_number(pitch)}?" on.close={on.close()}>
     for line in @lines {
-      reached = reach(line.length, session.trip.allowance)
       <StepButton
         class="rope"
         aria-label="Rig {line.name()}"
@@ -58,14 +57,24 @@ view RopePicker(pitch: Size, on.close) {
         on.done={on.close()}
       >
         <RopeTag colour={line.colour}>{line.name()}</RopeTag>
-        if session.trip.pitches[pitch].depth is some(depth) and reached < depth {
-          <small class="alarm">"{in_metres(depth - reached)} short"</small>
-        } else {
-          <small>"reaches {in_metres(reached)}"</small>
-        }
+        <IfRigged line={line} pitch={pitch}/>
       </StepButton>
     }
     if @lines.is_empty() { <p class="hint">"There's no rope left in the bags."</p> }
     <Button on.tap={on.close()}>"Cancel"</Button>
   </Sheet>
+}
+
+// How the pitch would stand once this rope was rigged, together with any that's there already.
+view IfRigged(line: Line, pitch: Size) {
+  live rigged = session.trip.after(:move_line(line.id, :rigged(pitch)))
+
+  if @rigged.shortfall(pitch) is some(short) {
+    <small class="alarm">"{in_metres(short)} short"</small>
+  } else {
+    <small>
+      "reaches {in_metres(reach_on(@rigged.gear, pitch, @rigged.allowance))}"
+      if @rigged.gear.lines_on(pitch).size > 1 { " in all" }
+    </small>
+  }
 }

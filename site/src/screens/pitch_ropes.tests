@@ -1,5 +1,5 @@
 import test_tabs { css, open_tab }
-import ../drawn { Rigged, open_trip }
+import ../drawn { Rigged, open_trip, show_trip }
 import ../thumbs {
   cut, drop, hold, in_bags, key_in, numerals, open_underground, open_with_offcuts, rig_rope,
   ropes_here, set_depth, tap,
@@ -18,10 +18,10 @@ test "rigging a rope lowers the figure, and a long offcut raises it again" {
   expect drop(tab) == "58.5 m" and ropes_here(tab) == ["Red 18.5 m"]
   tap(tab, "Pick another rope")
   expect tab.texts(css("dialog .rope")) == [
-    "Red 61.5 m reaches 58.5 m",
-    "Blue 55 m reaches 52 m",
-    "Yellow 40 m reaches 37 m",
-    "Green 22 m reaches 19 m",
+    "Red 61.5 m reaches 74 m in all",
+    "Blue 55 m reaches 67.5 m in all",
+    "Yellow 40 m reaches 52.5 m in all",
+    "Green 22 m reaches 34.5 m in all",
   ]
 }
 
@@ -136,9 +136,13 @@ test "whatever hangs there, the list gives just the warning that rigging a rope 
   rigged: Rigged,
 ) {
   set_time_limit(5m)
-  tab = open_trip(rigged.trip())
-  tap(tab, if rigged.ropes.is_empty() { "Pick a rope" } else { "Pick another rope" })
+  trip = rigged.trip()
+  tab = open_trip(trip)
+  tab.press_in(if rigged.ropes.is_empty() { "Pick a rope" } else { "Pick another rope" }, "enter")
   foretold = tab.texts(css("dialog small", showing: "short"))
-  tap(tab, css("dialog .rope"))
+
+  // A tap would need Chromium, which is ten times as slow.
+  spare = trip.gear.lines_at(:bags)[0]
+  show_trip(tab, trip.after(:move_line(spare.id, :rigged(0))))
   expect tab.texts(css(".alarm")) == foretold.map(short => "The rope may be {short}.")
 }
