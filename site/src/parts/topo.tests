@@ -1,5 +1,7 @@
-import test_tabs { css }
-import ../thumbs { describe, numerals, open_coming_out, set_depth, tap }
+import test_tabs { BrowserTab, css }
+import ../thumbs {
+  describe, hold, numerals, open_coming_out, open_underground, rig_rope, set_depth, tap,
+}
 
 with test_tabs
 
@@ -20,4 +22,58 @@ test "the cave is drawn with each rope on its own pitch" {
   expect tab.attribute(css(".topo li:nth-child(3) .line"), "stroke") == "#62b0ff"
   tap(tab, "Go to P1")
   expect numerals(tab) == "2 0 3"
+}
+
+// These are in hundredths of the height of a pitch's row.
+const floor = 93.0
+const plainly = 20.0
+
+data Span { top: F64, bottom: F64, paint: Text? }
+
+fn ropes_drawn(tab: BrowserTab, pitch_number: Int) -> List<Span> {
+  row = ".topo li:nth-child({pitch_number})"
+  walls = tab.count(css("{row} .wall"))
+  var spans = List<Span>()
+  for number in 1..=tab.count(css("{row} .line")) {
+    line = css("{row} .line:nth-of-type({walls + number})")
+    points = tab.attribute(line, "points") else panic("it's a polyline")
+    ys = points.split(' ').list().filter_map(point => point.cut(',').1?.to_float())
+    spans.push(Span { top: ys[0], bottom: ys[ys.size - 1], paint: tab.attribute(line, "stroke") })
+  }
+
+  spans
+}
+
+test "wherever it's sketched, a second rope hangs below the first, and a short one stops short" {
+  set_time_limit(2m)
+  tab = open_underground()
+  set_depth(tab, "60")
+  rig_rope(tab, "Blue 55 m")
+  for button in ["Pick another rope", "Rig Yellow 40 m"] { tap(tab, button) }
+  hold(tab, "Next pitch")
+  set_depth(tab, "19.1")
+  rig_rope(tab, "Green 22 m")
+  hold(tab, "Next pitch")
+  rig_rope(tab, "Red 80 m")
+  tap(tab, "Cave")
+  expect_three_pitches(tab)
+
+  tap(tab, "Pitch")
+  for button in ["Head out", "Leave the rest"] { hold(tab, button) }
+  for button in ["Up to P2", "Up to P1"] {
+    tap(tab, button)
+    hold(tab, "Leave the rest")
+  }
+
+  for button in ["Close the trip", "Pack for day 2"] {
+    hold(tab, button)
+    expect_three_pitches(tab)
+  }
+}
+
+fn expect_three_pitches(tab: BrowserTab) {
+  (first, second, third) = (ropes_drawn(tab, 1), ropes_drawn(tab, 2), ropes_drawn(tab, 3))
+  expect first[1].top == first[0].bottom and first[1].bottom == floor
+  expect second[0].bottom <= floor - plainly
+  expect third[0].bottom == floor
 }
