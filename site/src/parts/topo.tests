@@ -1,4 +1,6 @@
 import test_tabs { BrowserTab, css }
+import ../drawn { Rigged, open_trip }
+import ../rules/length { in_metres }
 import ../thumbs {
   describe, hold, numerals, open_coming_out, open_underground, rig_rope, set_depth, tap,
 }
@@ -76,4 +78,26 @@ fn expect_three_pitches(tab: BrowserTab) {
   expect first[1].top == first[0].bottom and first[1].bottom == floor
   expect second[0].bottom <= floor - plainly
   expect third[0].bottom == floor
+}
+
+test "any ropes are drawn end to end as listed, to the floor unless they're flagged" (
+  rigged: Rigged,
+) {
+  set_time_limit(5m)
+  tab = open_trip(rigged.trip())
+  tab.press_in("Cave", "enter")
+  spans = ropes_drawn(tab, 1)
+  expect spans.map(span => span.paint) == rigged.ropes.map(rope => some("{rope.colour.paint}"))
+  expect tab.texts(css(".hanging .rope-tag"))
+    == rigged.ropes.map(rope => "{rope.colour.label} {in_metres(rope.length)}")
+  last = spans.last() else return
+  for at in 1..spans.size { expect spans[at].top == spans[at - 1].bottom }
+
+  // A row is over 25 pixels taller for each rope that it lists, so this is 5 pixels or more.
+  expect spans.all(span => span.bottom - span.top >= 20.0 / F64(spans.size))
+  if tab.count(css(".hanging .alarm")) == 0 {
+    expect last.bottom == floor
+  } else {
+    expect last.bottom <= floor - plainly
+  }
 }
