@@ -67,6 +67,8 @@ can't change them too.
   that you last set, on another day or in another cave too (knots.stet).
 - **A pitch is short by just what its ropes lack.** It's short just when it has a depth and some
   rope, and those ropes, each less its knots, come to less than that depth (reach.stet, trip.stet).
+  The height at which the sketch is told to end them is the floor's just when there's no warning
+  (sketch.stet). That it draws them so, and that the list to pick from agrees, is only tested.
 - **A trip can't close with anything uncounted,** and on the way out it can as soon as all is
   counted. Until then, the next pitch to count is the deepest that needs it (closing.stet). Whatever
   is rigged can be bagged, left or written off on the way out (moves.stet). Heading out takes you to
@@ -113,6 +115,8 @@ seconds after a change, and finishes the trip. A real loss of power hasn't been 
   aren't allowed for,** so two short ones hung that way may not be flagged.
 - The list to pick from judges each rope together with any that's rigged or staying on the pitch. It
   says "4 m short" if rigging it would leave that warning, and otherwise "reaches 89 m in all".
+- The sketch draws a pitch's ropes one below the other, as they're listed, with a mark at each
+  change. They end at the floor unless they're flagged, and then well above it. It isn't to scale.
 
 ## The code
 

@@ -21,4 +21,5 @@ svg * { fill: none; stroke-linecap: round; stroke-linejoin: round; vector-effect
 .air { fill: var(--rock); }
 .wall { stroke: #6b6357; stroke-width: 2; }
 .line { stroke-width: 3; }
+.knot { stroke: var(--chalk); stroke-width: 2; }
 .bolt { stroke: var(--chalk); stroke-width: 9; }

@@ -1,6 +1,6 @@
 // A rigging topo: the cave seen from the side, with what's hanging beside each pitch.
 import ../rules/gear { Line }
-import ../rules/sketch { Point }
+import ../rules/sketch { Point, hang }
 import ../rules/step { Pitch }
 import ../rules/trip { Trip }
 import ../rules/words
@@ -13,7 +13,12 @@ pub view Topo(trip: Trip, beside: view(Size) = view(_) {}) {
       lines = trip.gear.lines_on(pitch)
       hardware = words.hardware(kind => trip.gear.count_on(kind, pitch))
       <li style.min-height="{row_pixels(details)}px">
-        <Shaft pitch={pitch} lines={lines} has_hardware={not hardware.is_empty()}/>
+        <Shaft
+          pitch={pitch}
+          lines={lines}
+          foot={sketch.rope_foot(trip, pitch)}
+          has_hardware={not hardware.is_empty()}
+        />
         <div class="hanging">
           <h3>{words.pitch_title(pitch, details)}</h3>
           for line in lines {
@@ -37,8 +42,9 @@ pub view Topo(trip: Trip, beside: view(Size) = view(_) {}) {
 // A deeper pitch is drawn taller, though not to scale, since a short one needs room for its words.
 fn row_pixels(details: Pitch) -> Int { 80 + min((details.depth?.units else 100) / 5, 160) }
 
-view Shaft(pitch: Size, lines: [Line], has_hardware: Bool) {
+view Shaft(pitch: Size, lines: [Line], foot: Int, has_hardware: Bool) {
   walls = sketch.walls(pitch)
+  ends = sketch.rope_ends(lines, foot)
 
   <svg
     viewBox="0 0 100 100"
@@ -50,8 +56,12 @@ view Shaft(pitch: Size, lines: [Line], has_hardware: Bool) {
     <polyline class="wall" points={path(walls.outer)}/>
     <polyline class="wall" points={path(walls.inner)}/>
     for at, line in lines {
-      x = 42 - 28 * (at + 1) / (lines.size + 1)
-      <polyline class="line" stroke={line.colour.paint} points="46,1 {x},9 {x},88"/>
+      top = if at == 0 { "46,1 {hang.x},{hang.y}" } else { "{hang.x},{ends[at - 1]}" }
+      <polyline class="line" stroke={line.colour.paint} points="{top} {hang.x},{ends[at]}"/>
+    }
+    // Without a mark between them, two ropes of one colour would look like one.
+    for at in 1..lines.size {
+      <line class="knot" x1={hang.x - 5} x2={hang.x + 5} y1={ends[at - 1]} y2={ends[at - 1]}/>
     }
     if has_hardware { <line class="bolt" x1="46" y1="1" x2="46" y2="1.01"/> }
   </svg>

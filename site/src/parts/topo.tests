@@ -92,6 +92,7 @@ test "any ropes are drawn end to end as listed, to the floor unless they're flag
     == rigged.ropes.map(rope => "{rope.colour.label} {in_metres(rope.length)}")
   last = spans.last() else return
   for at in 1..spans.size { expect spans[at].top == spans[at - 1].bottom }
+  expect tab.count(css(".topo .knot")) == spans.size - 1
 
   // A row is over 25 pixels taller for each rope that it lists, so this is 5 pixels or more.
   expect spans.all(span => span.bottom - span.top >= 20.0 / F64(spans.size))

@@ -1,6 +1,9 @@
 // The outline of one shaft, in a box that's 100 units each way. The shaft goes down the left, and a
 // passage at its foot leads right, so drawing every other one mirrored joins them into a cave.
 import random
+import ./gear { Line }
+import ./trip { Trip }
+import ./words
 
 pub data Point { x: Int, y: Int }
 pub data Walls { outer: List<Point>, inner: List<Point> }
@@ -27,6 +30,40 @@ fn roughened(wall: [(Int, Int)], seed: Int) -> List<Point> {
   for at in 1..points.size - 1 { points[at].x += bumps.below(9) - 4 }
 
   points
+}
+
+// The first rope runs from the lip to here, and they all hang straight down from it.
+pub const hang = Point { x: 28, y: 9 }
+
+const floor = 93
+
+// How far down a pitch's ropes go. The gap isn't to scale, so that even a tenth of a metre shows.
+pub fn rope_foot(trip: Trip, pitch: Size) -> Int {
+  claim (result == floor) == (words.warning(trip, pitch) is none) and result <= floor
+
+  if trip.shortfall(pitch) is none { floor } else { 60 }
+}
+
+// Where each rope ends. Half of the drop is shared equally, so that the shortest can be seen, and
+// the other half by length.
+pub fn rope_ends(lines: [Line], foot: Int) -> List<F64> {
+  total = lines.sum(line => line.length.units)
+  var ends = List<F64>(), so_far = 0
+  for at, line in lines {
+    so_far += line.length.units
+    share = (F64(at + 1) / F64(lines.size) + F64(so_far) / F64(total)) / 2.0
+    ends.push(F64(hang.y) + F64(foot - hang.y) * share)
+  }
+
+  ends
+}
+
+test "the ropes hang clear of the walls, over a floor that's where they end" (pitch: u8) {
+  outline = walls(pitch)
+  past =
+    outline.outer.find_where(point => point.x >= hang.x) else panic("the floor passes under them")
+  expect outline.outer[past - 1..=past].all(point => (point.y - floor).abs() <= 2)
+  expect outline.inner.all(point => point.x > hang.x)
 }
 
 test "each shaft's foot meets the mirrored head of the next" (pitch: u8) {
