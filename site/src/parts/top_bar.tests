@@ -1,5 +1,5 @@
-import test_tabs { css }
-import ../thumbs { hold, news, open_closed, tap }
+import test_tabs { css, wait }
+import ../thumbs { hold, news, open_closed, open_underground, rig_rope, tap }
 
 with test_tabs
 
@@ -41,4 +41,33 @@ test "on the summary, a keyboard is asked before Undo or Redo" {
   expect tab.is_visible("Redo?") and news(tab) == "Undid: Count reopened"
   tap(tab, "Yes")
   expect news(tab) == "Count reopened"
+}
+
+test "however she came to the summary, no tap on any of its buttons changes the trip" {
+  set_time_limit(5m)
+  tab = open_underground()
+  rig_rope(tab, "Red 80 m")
+  for button in ["Head out", "Leave the rest", "Close the trip"] { hold(tab, button) }
+  detours: List<List<Text>> = [
+    [],
+    ["Undo", "Redo"],
+    ["Reopen the count", "Undo"],
+    ["Pack for day 2", "Undo"],
+  ]
+  for button in each(detours) { hold(tab, button) }
+
+  // In a window this tall, every button is in sight.
+  tab.resize(390, 1600)
+  closed = tab.stored(:unsent, "trip")
+  expect tab.is_visible("For tomorrow's team")
+  for button in tab.bounding_boxes(css("button")) {
+    for pause in [50ms, 1s] {
+      tab.finger_down(css(".frame"), button.x + 20.0, button.y + 20.0)
+      tab.finger_up()
+      wait(pause)
+      expect tab.stored(:unsent, "trip") == closed and tab.count(css("dialog")) == 0
+    }
+  }
+
+  expect tab.copied() is not none and tab.downloads().size == 1
 }
