@@ -8,11 +8,6 @@ It has no server. It saves on the phone, and once it's been opened over HTTPS it
 a signal. It's written in Stet, whose pages are experimental, and has been tried only in desktop
 Chromium at a phone's size. It counts what you tell it, so still knot the end of the rope.
 
-## Questions for the owner
-
-- **Should the summary be guarded too?** It doesn't lock, and one tap on Undo reopens the count,
-  where *Reopen the count* has to be held. Redo mends that until a reload.
-
 ## Using it
 
 1. **Pack.** Change the sample cave and kit to match yours, and hold *Go underground*.
@@ -32,6 +27,8 @@ hardware off, or mends a miscount. Tap a rope to write it off or to undo its las
 
 - The large steps have to be held. From a keyboard, they ask instead. Locking or leaving the page
   calls either off.
+- No tap changes a closed trip. On the summary, Undo and Redo are large steps too. It doesn't lock,
+  and copying or saving it takes just a tap.
 - A second tap in the same spot within a fifth of a second is ignored.
 - Underground, the screen locks when the phone sleeps or you leave the page, and by its padlock.
   Locked, it still shows the drop and the hardware in the bags.
