@@ -23,6 +23,10 @@ Chromium at a phone's size. It counts what you tell it, so still knot the end of
 *Bags* lists your ropes and the totals, and *Cave* shows every pitch. *Lost or wrong?* writes
 hardware off, or mends a miscount. Tap a rope to write it off or to undo its last cut.
 
+On a screen of 320 by 568 or more, a pitch's numerals and the buttons beneath them stay in sight.
+Its note and its ropes scroll if they need more room, and a glow shows that there's more. Coming
+out, the strip of pitches is one row, which slides along with you.
+
 ### Stray taps
 
 - The large steps have to be held. From a keyboard, they ask instead. Locking or leaving the page

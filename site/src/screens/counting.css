@@ -1,10 +1,12 @@
-.way-out { display: grid; grid-template-columns: repeat(auto-fit, minmax(2.5rem, 1fr)); gap: 0.25rem; }
+.way-out { display: flex; flex: none; gap: 0.25rem; overflow-x: auto; scroll-padding-inline: 40%; scrollbar-width: none; }
 
 .way-out li {
   display: flex;
+  flex: 1 0 auto;
   align-items: center;
   justify-content: center;
   gap: 0.15rem;
+  min-width: 2.5rem;
   margin: 0;
   border-top: 3px solid var(--edge);
   color: var(--dim);

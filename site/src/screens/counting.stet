@@ -9,13 +9,6 @@ import ../session
 import ./corrections { Corrections }
 
 pub view Counting(pitch: Size) {
-  live lines = session.trip.gear.lines_on(pitch)
-
-  <WayOut pitch={pitch}/>
-  <div class="group">
-    for line in @lines { <RopeToCount line={line} pitch={pitch}/> }
-    if @lines.is_empty() { <p class="no-rope">"No rope on this pitch"</p> }
-  </div>
   <div class="across tallies">
     for kind in Kind.all { <Tally kind={kind} pitch={pitch}/> }
   </div>
@@ -38,11 +31,19 @@ pub view Counting(pitch: Size) {
   </div>
 }
 
-// The pitches in the order that she'll climb them.
-view WayOut(pitch: Size) {
+// The pitches in the order that she'll climb them, in one row that slides along with her.
+pub view WayOut(pitch: Size) {
+  task follow_her {
+    restart on pitch
+
+    await next_draw()
+    Window.scroll_into_view("way-out-{pitch}")
+  }
+
   <ol class="way-out" aria-label="The way out">
     for other in reverse 0..session.trip.pitches.size {
       <li
+        id="way-out-{other}"
         aria-current={if other == pitch { "step" }}
         class.counted={session.trip.is_counted(other)}
       >
@@ -51,6 +52,15 @@ view WayOut(pitch: Size) {
       </li>
     }
   </ol>
+}
+
+pub view RopesToCount(pitch: Size) {
+  live lines = session.trip.gear.lines_on(pitch)
+
+  <div class="group">
+    for line in @lines { <RopeToCount line={line} pitch={pitch}/> }
+    if @lines.is_empty() { <p class="no-rope">"No rope on this pitch"</p> }
+  </div>
 }
 
 view RopeToCount(line: Line, pitch: Size) {

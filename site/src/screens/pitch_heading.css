@@ -14,5 +14,5 @@ h2 :global(svg) { color: var(--dim); }
   background: none;
 }
 
-p { line-height: 1.2; }
+p { margin-bottom: var(--row-gap); line-height: 1.2; }
 .note { color: var(--dim); font-style: italic; overflow-wrap: anywhere; }

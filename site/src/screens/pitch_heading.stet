@@ -38,14 +38,20 @@ pub view PitchHeading(pitch: Size, details: Pitch) {
       <Icon name={icons.chevron_down}/>
     </Button>
   </div>
-  if not details.note.is_empty() { <p class="note">{details.note}</p> }
-  if words.warning(session.trip, pitch) is some(warning) { <p class="alarm">{warning}</p> }
   if @is_naming {
     <NoteSheet pitch={pitch} details={details} on.close={@is_naming = false}/>
   }
   if @is_measuring {
     <DepthSheet pitch={pitch} details={details} on.close={@is_measuring = false}/>
   }
+}
+
+pub view PitchNotes(pitch: Size) {
+  note = session.trip.pitches[pitch].note
+
+  // The warning is first, so that a long note can't push it out of sight.
+  if words.warning(session.trip, pitch) is some(warning) { <p class="alarm">{warning}</p> }
+  if not note.is_empty() { <p class="note">{note}</p> }
 }
 
 view NoteSheet(pitch: Size, details: Pitch, on.close) {

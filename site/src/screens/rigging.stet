@@ -5,10 +5,8 @@ import ../rules/gear { Kind }
 import ../rules/words { pitch_number }
 import ../session
 import ./corrections { Corrections }
-import ./pitch_ropes { PitchRopes }
 
 pub view Rigging(pitch: Size) {
-  <PitchRopes pitch={pitch}/>
   <div class="across tallies">
     for kind in Kind.all { <Tally kind={kind} pitch={pitch}/> }
   </div>

@@ -6,8 +6,9 @@ import ../parts/topo { Topo }
 import ../rules/words { pitch_number }
 import ../session
 import ./bags { Bags }
-import ./counting { Counting }
-import ./pitch_heading { PitchHeading }
+import ./counting { Counting, RopesToCount, WayOut }
+import ./pitch_heading { PitchHeading, PitchNotes }
+import ./pitch_ropes { PitchRopes }
 import ./rigging { Rigging }
 
 table Pane | label: Str {
@@ -42,12 +43,17 @@ pub view Underground() {
 }
 
 view AtPitch(pitch: Size) {
+  live is_going_down = session.trip.stage == :going_down
+
   <PitchHeading pitch={pitch} details={session.trip.pitches[pitch]}/>
-  if session.trip.stage == :going_down {
-    <Rigging pitch={pitch}/>
-  } else {
-    <Counting pitch={pitch}/>
-  }
+  if not @is_going_down { <WayOut pitch={pitch}/> }
+
+  // Only these can grow, so they scroll, and the numerals and the buttons stay in sight.
+  <div class="details" key={pitch}>
+    <PitchNotes pitch={pitch}/>
+    if @is_going_down { <PitchRopes pitch={pitch}/> } else { <RopesToCount pitch={pitch}/> }
+  </div>
+  if @is_going_down { <Rigging pitch={pitch}/> } else { <Counting pitch={pitch}/> }
 }
 
 view Cave(on.choose) {
