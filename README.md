@@ -18,7 +18,7 @@ Chromium at a phone's size. It counts what you tell it, so still knot the end of
 3. **Come out.** The pitches come deepest first. Bag each thing, or leave it in place.
 4. **Hand over.** The summary sketches what's hanging where, and can be copied or saved as text. The
    next day starts with the bags that came out and the rigging that stayed. That rigging counts as
-   having gone down, and has to be counted again on the way out.
+   having gone down, and has to be counted again on the way out. It's listed below the packing.
 
 *Bags* lists your ropes and the totals, and *Cave* shows every pitch. *Lost or wrong?* writes
 hardware off, or mends a miscount. Tap a rope to write it off or to undo its last cut.

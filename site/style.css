@@ -123,7 +123,6 @@ button.rope small { font-size: 0.9375rem; text-align: end; }
 .rope-row { display: flex; gap: 0.375rem; }
 .rope-row > button { flex: none; min-width: var(--thumb); }
 .rope-row > .rope { flex: 1; min-width: 0; }
-.pinned { position: sticky; bottom: 0; padding-block: 0.5rem; background: #000; }
 .actions > .minor { flex: 0 0 4.75rem; color: var(--dim); font-size: 0.875rem; }
 
 /* A toast sits above the summary's buttons, and not on them. */

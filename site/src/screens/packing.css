@@ -14,3 +14,37 @@
 .colours { display: grid; grid-template-columns: repeat(4, 1fr); gap: 0.375rem; }
 .colours :global(button) { min-height: 2.75rem; padding: 0; font-size: 0.9375rem; }
 .colours :global([aria-pressed="true"]) { border: 3px solid currentColor; }
+
+.screen { --pinned: calc(var(--thumb) + 1rem + 1px); }
+
+/* This is a bar of its own, so that it isn't taken for part of whatever passes beneath it. */
+.pinned {
+  position: sticky;
+  bottom: 0;
+  margin: auto -0.75rem 0;
+  padding: 0.5rem 0.75rem;
+  border-top: 1px solid var(--dim);
+  background: var(--rock);
+}
+
+/* This rides on the bar until the list has ended, and then goes behind the next section. */
+.more-below {
+  position: sticky;
+  bottom: var(--pinned);
+  display: flex;
+  align-items: center;
+  align-self: end;
+  gap: 0.25rem;
+  height: 1.5rem;
+  margin-bottom: -2.5rem;
+  padding-inline: 0.625rem;
+  border: 1px solid var(--dim);
+  border-bottom: 0;
+  border-radius: 0.5rem 0.5rem 0 0;
+  background: var(--rock);
+  font-size: 0.875rem;
+  font-weight: 700;
+  pointer-events: none;
+}
+
+.another-cave { position: relative; background: #000; }

@@ -18,9 +18,13 @@ pub view Packing() {
   <main class="screen">
     <div class="group">
       <CaveName/>
-      <p class="hint">
-        "Match this to what's in your bags. Then tally it on to each pitch, and count it back out."
-      </p>
+      // On a later day, the top of the list of what's in the cave needs this room.
+      if session.trip.day == 1 {
+        <p class="hint">
+          "Match this to what's in your bags. Then tally it on to each pitch, "
+          "and count it back out."
+        </p>
+      }
     </div>
     <DeepestDrop trip={session.trip}/>
     <Ropes/>
@@ -42,7 +46,8 @@ view AlreadyRigged() {
     <h2 class="caption">"Already in the cave"</h2>
     <Topo trip={session.trip}/>
   </section>
-  <section class="group">
+  <p class="more-below" aria-hidden="true">"More below"<Icon name={icons.chevron_down}/></p>
+  <section class="group another-cave">
     <HoldStep label="Start another cave" step={:change_cave}/>
     <p class="hint">"That keeps the bags, and forgets these pitches and what's hanging on them."</p>
   </section>

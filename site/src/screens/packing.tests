@@ -1,4 +1,4 @@
-import test_tabs { css, open_tab }
+import test_tabs { css, open_tab, wait }
 import ../thumbs { drop, hold, key_in, ledger_rows, numerals, open_closed, ropes_here, tap }
 
 with test_tabs
@@ -110,4 +110,21 @@ test "no shortcut types on a keypad, and no key puts a point in a count" {
   }
 
   expect tab.texts(css(".typed")) == ["4"]
+}
+
+test "on day 2, the list of what's in the cave shows above the button, and says that it goes on" {
+  set_time_limit(2m)
+  tab = open_closed()
+  hold(tab, "Pack for day 2")
+  bar = tab.bounding_box(css(".pinned"))
+  for target in [css(".topo li:first-child h3"), css(".more-below")] {
+    box = tab.bounding_box(target)
+    expect box.y + box.height <= bar.y
+  }
+
+  expect bar.y + bar.height == 780.0
+  tab.scroll_by(css(".deepest"), 0.0, 2000.0)
+  wait(1s)
+  expect not tab.bounding_box(css(".topo")).overlaps(tab.bounding_box(css(".pinned")))
+  expect tab.bounding_box(css(".more-below")).y == tab.bounding_box(css(".another-cave")).y
 }
