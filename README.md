@@ -27,6 +27,10 @@ On a screen of 320 by 568 or more, a pitch's numerals and the buttons beneath th
 Its note and its ropes scroll if they need more room, and a glow shows that there's more. Coming
 out, the strip of pitches is one row, which slides along with you.
 
+If the phone's storage is full, the tally goes on, but a reload would lose the latest changes. A dark
+red notice says so until a save works, at the top of the page, of each sheet and of the lock. It
+covers no button, and can't be dismissed.
+
 ### Stray taps
 
 - The large steps have to be held. From a keyboard, they ask instead. Locking or leaving the page

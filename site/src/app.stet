@@ -2,6 +2,7 @@ import site
 import widgets/dialog
 import widgets/toasts
 import ./parts/top_bar { TopBar }
+import ./parts/unsaved { UnsavedNotice }
 import ./screens/lock { LockButton, LockScreen }
 import ./screens/packing { Packing }
 import ./screens/summary { Summary }
@@ -21,15 +22,17 @@ const config = site.Config {
 }
 
 // Each stage's button is at the foot of its screen, and the next screen is read from the top.
+// The notice of a failed save is up there too.
 task scroll_to_top {
-  restart on session.trip.stage
+  restart on session.trip.stage, session.is_unsaved
 
-  Window.scroll_into_view("top-bar")
+  Window.scroll_to("frame")
 }
 
 view Page() {
   // The key closes any open sheet when another tab changes the trip that it was about.
-  <div class="frame" key={session.outside_changes}>
+  <div id="frame" class="frame" key={session.outside_changes}>
+    <UnsavedNotice/>
     <TopBar>
       if session.trip.is_underground() { <LockButton/> }
     </TopBar>

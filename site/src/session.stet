@@ -11,8 +11,15 @@ import ./rules/words
 data Version { trip: Trip, caption: Text }
 
 // `:unsent` is the area that outlasts a crash, as when the cold kills a battery.
-live saved = storage.slot("trip", sample.trip(), area: :unsent, on.outside_change: start_over())
-live lock = storage.slot("is-locked", false, area: :session)
+live saved = storage.slot(
+  "trip",
+  sample.trip(),
+  area: :unsent,
+  shows_notice: false,
+  on.outside_change: start_over(),
+)
+
+live lock = storage.slot("is-locked", false, area: :session, shows_notice: false)
 
 var history = undo.History<Version>.new(max_steps: 300)
 var caption = ""
@@ -23,6 +30,7 @@ pub var outside_changes = 0
 
 pub live trip = @saved.value
 pub live is_unreadable = @saved.is_unreadable
+pub live is_unsaved = @saved.has_failed
 pub live can_undo = @history.can_undo()
 pub live can_redo = @history.can_redo()
 pub live is_locked = @lock.value

@@ -1,5 +1,6 @@
 import widgets/dialog
 import ../session
+import ./unsaved { UnsavedNotice }
 
 // A panel that comes up from the bottom of the screen, within reach of a thumb.
 pub view Sheet(title: Str, on.close, children: view(), ...div) {
@@ -8,6 +9,7 @@ pub view Sheet(title: Str, on.close, children: view(), ...div) {
 
   <dialog.Sheet side={:bottom} class="panel" aria-label={title} on.close={on.close()}>
     <div class="contents" ...>
+      <UnsavedNotice/>
       <h2 tabindex="-1" autofocus>{title}</h2>
       children()
     </div>

@@ -4,6 +4,7 @@ import widgets/dialog
 import ../parts/buttons { Button }
 import ../parts/deepest { DeepestDrop }
 import ../parts/hold { HoldButton }
+import ../parts/unsaved { UnsavedNotice }
 import ../rules/gear { Kind }
 import ../session
 
@@ -26,6 +27,7 @@ pub view LockScreen() {
     // Neither Escape nor a phone's Back button unlocks it.
     <dialog.AlertDialog class="locked" aria-label="Locked" on.close={session.set_locked(true)}>
       <div class="contents">
+        <UnsavedNotice/>
         <DeepestDrop trip={session.trip}/>
         <section class="group">
           <h2 class="caption">"In the bags"</h2>

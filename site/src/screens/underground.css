@@ -3,7 +3,7 @@
 
 /* Only the pane scrolls, so that the figure stays in sight, unless the window is too low for that. */
 @media (min-height: 34rem) {
-  .screen { flex: none; height: calc(100dvh - var(--top-bar)); }
+  .screen { flex: 1 1 0px; min-height: 0; }
   .pane, .details { min-height: 0; margin: -0.25rem -0.75rem; padding: 0.25rem 0.75rem; overflow-y: auto; }
 
   /* A phone shows no scroll bar, so a glow says that there's more. The black at the end covers it. */
