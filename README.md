@@ -27,9 +27,9 @@ On a screen of 320 by 568 or more, a pitch's numerals and the buttons beneath th
 Its note and its ropes scroll if they need more room, and a glow shows that there's more. Coming
 out, the strip of pitches is one row, which slides along with you.
 
-If the phone's storage is full, the tally goes on, but a reload would lose the latest changes. A dark
-red notice says so until a save works, at the top of the page, of each sheet and of the lock. It
-covers no button, and can't be dismissed.
+If the phone's storage is full, the tally goes on, but a reload would lose the latest changes. A
+dark red notice says so until a save works, at the top of the page, of each sheet and of the lock.
+It covers no button, and can't be dismissed.
 
 ### Stray taps
 
@@ -97,11 +97,13 @@ A saved trip is **checked as it's read**. If a rope's pieces don't add up, or ge
 that doesn't exist, or it's closed with something uncounted, the page says that it couldn't be read.
 
 The rest is **only tested**: that each button takes the step that it names, all that the screens and
-the summary show, each change's caption, which stage may follow which, the warning of a short rope,
-the keypad, Undo and Redo, the guards against stray taps, saving, and two tabs at once. Random trips
-of three days are compared with a plain notebook in model.tests. site/test/offline.mjs opens the
-built site in Chromium, restarts that with a stalled signal and then with none, kills it three
-seconds after a change, and finishes the trip. A real loss of power hasn't been tried.
+the summary show, each change's caption, which stage may follow which, the keypad, Undo and Redo,
+the guards against stray taps, that no tap changes a closed trip, what fits a small phone, saving,
+and two tabs at once. Random trips of three days are compared with a plain notebook in model.tests.
+On random pitches, the list to pick from and the sketch are each compared with the warning of a
+short rope. site/test/offline.mjs opens the built site in Chromium, restarts that with a stalled
+signal and then with none, kills it three seconds after a change, and finishes the trip. A real loss
+of power hasn't been tried.
 
 ## Where the brief was silent
 
@@ -137,4 +139,5 @@ layout, so that a later version can't misread it.
 
 It uses Stet's look, dialog, tabs, toasts, icons, data_table and undo. It leaves out menus and
 combobox for picking a rope, since those are small floating lists and a cold thumb needs full-width
-rows. It leaves out shortcuts too, since its only keys are the keypad's digits.
+rows. It leaves out shortcuts too, since its only keys are the keypad's digits. It draws its own
+notice of a failed save, since Stet's is white and lies over the buttons.
