@@ -16,9 +16,10 @@ Chromium at a phone's size. It counts what you tell it, so still knot the end of
    name, a depth and a note, and words are saved as you type them. Once it has anything at all, you
    can hold *Next pitch*.
 3. **Come out.** The pitches come deepest first. Bag each thing, or leave it in place.
-4. **Hand over.** The summary sketches what's hanging where, and can be copied or saved as text. The
+4. **Close.** The summary sketches what's hanging where, and can be copied or saved as text. The
    next day starts with the bags that came out and the rigging that stayed. That rigging counts as
    having gone down, and has to be counted again on the way out. It's listed below the packing.
+5. **Hand over,** if tomorrow's team has its own phone.
 
 *Bags* lists your ropes and the totals, and *Cave* shows every pitch. *Lost or wrong?* writes
 hardware off, or mends a miscount. Tap a rope to write it off or to undo its last cut.
@@ -30,6 +31,36 @@ out, the strip of pitches is one row, which slides along with you.
 If the phone's storage is full, the tally goes on, but a reload would lose the latest changes. A
 dark red notice says so until a save works, at the top of the page, of each sheet and of the lock.
 It covers no button, and can't be dismissed.
+
+### The logbook
+
+Closing a trip enters that day, and reopening the count takes it out until it's closed again. Undo
+and Redo keep it in step, and it lasts through reloads and starting another cave. *Logbook*, on the
+packing and the summary, lists the days, latest first, with what was written off over them all. Each
+opens its summary as it was closed, to read, copy or save. A tally from before there was a logbook
+still opens, and if it's closed, that's the first day.
+
+A pitch remembers the ropes and hardware that were on it when a team last headed out with rope on
+it. While it has no rope, it says "Last rigged with Blue 55 m, 3 anchors, 2 slings": at the pitch
+going down, beside the sketch, and in the summary's text. That counts in no total.
+
+### Handing over
+
+Once there's a closed day, *Hand over*, on the summary and in the logbook, gives the whole logbook
+as a file or as text for a message. It changes nothing, and leaves out any packing since the last
+close. Neither phone needs a signal.
+
+*Take over*, on the packing and the summary, reads that file or text. It shows the latest day and
+what's hanging, and names each closed day on this phone that would be lost. Holding it replaces the
+logbook and the tally, and goes to the next day's packing. The allowance for knots stays this
+phone's own, and one Undo puts everything back.
+
+**Two teams' days aren't merged.** If both have closed a day since they last shared a logbook, the
+phone that takes over loses its own, so copy or save those first.
+
+Added spaces or line breaks, and words before or after a handover, do no harm. One that's cut short,
+altered or doesn't add up is refused, and so is anything else. A handover that's refused or
+cancelled changes nothing.
 
 ### Stray taps
 
@@ -113,8 +144,6 @@ of power hasn't been tried.
   change that count too, and the sheet says which to bag first. The next day, each piece is a rope
   of its own.
 - The kit can't be changed underground, except by undoing back to the packing. The allowance can.
-- Earlier summaries aren't kept. *Pack for day 2* replaces day 1's, with its list of what was written
-  off, so copy or save it first.
 - Heading out forgets a pitch that you've just begun, if it has no gear, name, depth or note.
 - A rope that seems too short for its pitch is flagged and not refused, since a depth is often a
   guess.
