@@ -8,7 +8,7 @@ pub view KnotAllowance() {
   var is_editing = false
 
   <Button class="setting" on.tap={@is_editing = true}>
-    "Allowance for knots " <b>{in_metres(session.trip.allowance)}</b>
+    <span>"Allowance for knots "</span><b>{in_metres(session.trip.allowance)}</b>
   </Button>
   if @is_editing { <AllowanceSheet on.close={@is_editing = false}/> }
 }

@@ -11,6 +11,11 @@
 
 .packed :global(button) { min-height: 3rem; border: 0; background: none; color: var(--dim); }
 
+/* The allowance takes more than its half if it needs to, so that none of its words is broken. */
+.rope-settings { grid-template-columns: minmax(0, 1fr) minmax(min-content, 1fr); }
+.rope-settings > :global(button.setting) { overflow-wrap: normal; }
+.rope-settings :global(b) { white-space: nowrap; }
+
 .colours { display: grid; grid-template-columns: repeat(4, 1fr); gap: 0.375rem; }
 .colours :global(button) { min-height: 2.75rem; padding: 0; font-size: 0.9375rem; }
 .colours :global([aria-pressed="true"]) { border: 3px solid currentColor; }

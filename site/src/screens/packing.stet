@@ -71,7 +71,7 @@ view Ropes() {
         </li>
       }
     </ul>
-    <div class="across">
+    <div class="across rope-settings">
       <Button on.tap={@is_adding = true}><Icon name={icons.plus}/>"Pack a rope"</Button>
       <KnotAllowance/>
     </div>

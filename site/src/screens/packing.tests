@@ -128,3 +128,15 @@ test "on day 2, the list of what's in the cave shows above the button, and says 
   expect not tab.bounding_box(css(".topo")).overlaps(tab.bounding_box(css(".pinned")))
   expect tab.bounding_box(css(".more-below")).y == tab.bounding_box(css(".another-cave")).y
 }
+
+test "on the narrowest phone, no word of the allowance's label is broken" {
+  tab = open_tab("/")
+  tap(tab, "Allowance for knots 3 m")
+  key_in(tab, each("3", "999.9"))
+  tap(tab, "Set")
+
+  // A line is about 20 pixels high, and "Allowance" over "for knots" takes two.
+  tab.resize(320, 568)
+  expect tab.bounding_box(css(".setting span", text: "Allowance for knots")).height < 45.0
+  expect not tab.overflows_horizontally(css("html, .setting"))
+}
