@@ -9,7 +9,7 @@ import ../parts/ledger_table { LedgerTable }
 import ../parts/rope_tag { RopeTag }
 import ../parts/topo { Topo }
 import ../rules/gear { Gear }
-import ../rules/handover
+import ../rules/report
 import ../rules/place { Place }
 import ../rules/words
 import ../session
@@ -17,7 +17,7 @@ import ../session
 action copy_summary() {
   skip if running
 
-  if await Clipboard.write(handover.text(session.trip)) {
+  if await Clipboard.write(report.text(session.trip)) {
     toasts.show("The summary is copied.", kind: :success)
   } else {
     toasts.show("This browser wouldn't copy it. Save it as a file instead.", kind: :error)
@@ -25,7 +25,7 @@ action copy_summary() {
 }
 
 fn save_summary() {
-  Files.download(File([handover.text(session.trip)], "rigging-day-{session.trip.day}.txt"))
+  Files.download(File([report.text(session.trip)], "rigging-day-{session.trip.day}.txt"))
 }
 
 pub view Summary() {
@@ -35,7 +35,7 @@ pub view Summary() {
     <div class="group">
       <p class="caption">"For tomorrow's team"</p>
       <h2 class="title">"{trip.cave}, day {trip.day}"</h2>
-      <p class="headline">{handover.headline(trip)}</p>
+      <p class="headline">{report.headline(trip)}</p>
     </div>
     <Topo trip={trip}/>
     <Pile title="Back in the bags" gear={trip.gear} place={:bags}/>
