@@ -31,6 +31,7 @@ pub view Topo(trip: Trip, beside: view(Size) = view(_) {}) {
           }
           if words.warning(trip, pitch) is some(warning) { <p class="alarm">{warning}</p> }
           if not hardware.is_empty() { <p>{hardware.join(", ")}</p> }
+          if words.reminder(trip, pitch) is some(reminder) { <p class="hint">{reminder}</p> }
           if not details.note.is_empty() { <p class="note">{details.note}</p> }
         </div>
         beside(pitch)

@@ -1,4 +1,4 @@
-// The closing summary as plain text, for a message or the expedition's logbook.
+// The closing summary as plain text, for people to read.
 import ./gear { Gear }
 import ./length { in_metres }
 import ./place { Place }
@@ -11,6 +11,7 @@ pub fn text(trip: Trip) -> Text {
   var lines: List<Text> = ["{trip.cave}, day {trip.day}", "", "Hanging in the cave"]
   for pitch, details in trip.pitches {
     lines.push("{words.pitch_title(pitch, details)}: {hanging(gear, pitch)}")
+    if words.reminder(trip, pitch) is some(reminder) { lines.push("  {reminder}") }
     if words.warning(trip, pitch) is some(warning) { lines.push("  {warning}") }
     if not details.note.is_empty() { lines.push("  Note: {details.note.replace("\n", "\n  ")}") }
   }

@@ -4,6 +4,7 @@ import ./gear { Gear, Kind, PieceId }
 import ./length { Allowance, Metres }
 import ./place { Place }
 import ./reach
+import ./rigging { Rigging }
 import ./rope { Rope }
 import ./step { Pitch, Step }
 import ./stocktake { has_rope, tenths_hung }
@@ -22,6 +23,8 @@ pub type Trip {
   pub readonly at: Size,
   // Whether the deepest pitch was begun since she last headed out.
   pub readonly is_last_pitch_new: Bool = false,
+  // What was on each pitch when a team last headed out with rope on it. It may stop short.
+  pub readonly riggings: List<Rigging?> = [],
 }
   claim @at < @pitches.size
   claim not @is_last_pitch_new or (@stage == :going_down and @pitches.size > 1)
@@ -53,6 +56,10 @@ pub fn Trip.shortfall(self, pitch: Size) -> Metres? {
   }
 
   reach.shortfall(@gear, pitch, try @pitches[pitch].depth, @allowance)
+}
+
+pub fn Trip.last_rigging(self, pitch: Size) -> Rigging? {
+  if pitch < @riggings.size { @riggings[pitch] } else { none }
 }
 
 // The way out takes the pitches in reverse, so this is the deepest that still has to be counted.
@@ -201,4 +208,6 @@ fn Trip.head_out(edit self) {
   @is_last_pitch_new = false
   @at = @pitches.size - 1
   @stage = :coming_out
+  @riggings =
+    List.filled_by(@pitches.size, pitch => rigging.on_pitch(@gear, pitch) else @last_rigging(pitch))
 }

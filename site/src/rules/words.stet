@@ -60,6 +60,15 @@ pub fn hardware(count: fn(Kind) -> Size) -> List<Text> {
   Kind.all.filter(kind => count(kind) > 0).map(kind => count(kind).with_noun(kind.one, kind.many))
 }
 
+// What to bring for a pitch, which is said only while it has no rope.
+pub fn reminder(trip: Trip, pitch: Size) -> Text? {
+  rigging = try trip.last_rigging(pitch)
+  if not trip.gear.lines_on(pitch).is_empty() { return none }
+
+  ropes = rigging.ropes.map(rope => "{rope.colour.label} {in_metres(rope.length)}")
+  "Last rigged with {(ropes + hardware(kind => rigging.count(kind))).join(", ")}"
+}
+
 // It says "may", since a pitch's depth is often a guess.
 pub fn warning(trip: Trip, pitch: Size) -> Text? {
   short = try trip.shortfall(pitch)

@@ -49,7 +49,10 @@ pub view PitchHeading(pitch: Size, details: Pitch) {
 pub view PitchNotes(pitch: Size) {
   note = session.trip.pitches[pitch].note
 
-  // The warning is first, so that a long note can't push it out of sight.
+  // The note is last, so that a long one can't push these out of sight.
+  if session.trip.stage == :going_down and words.reminder(session.trip, pitch) is some(reminder) {
+    <p class="hint reminder">{reminder}</p>
+  }
   if words.warning(session.trip, pitch) is some(warning) { <p class="alarm">{warning}</p> }
   if not note.is_empty() { <p class="note">{note}</p> }
 }

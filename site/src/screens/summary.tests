@@ -13,7 +13,7 @@ test "the summary says what's hanging where, on the screen and as text" {
   expect tab.texts(css(".hanging")) == [
     "P1 The Spout Red 30 m 2 anchors, 2 carabiners Rub point at the lip",
     "P2 No rope 1 sling",
-    "P3 Nothing hanging",
+    "P3 Nothing hanging Last rigged with Blue 55 m, 4 anchors, 2 slings, 1 carabiner",
   ]
   expect tab.texts(css(".pile")) == [
     "Back in the bags Blue 55 m Red 50 m Yellow 40 m Green 22 m 21 anchors, 7 slings, 28 carabiners",
@@ -30,6 +30,7 @@ test "the summary says what's hanging where, on the screen and as text" {
       Note: Rub point at the lip
     P2: no rope, 1 sling
     P3: nothing
+      Last rigged with Blue 55 m, 4 anchors, 2 slings, 1 carabiner
 
     In the bags: Blue 55 m, Red 50 m, Yellow 40 m, Green 22 m, 21 anchors, 7 slings, 28 carabiners
     Written off: 1 anchor
