@@ -2,6 +2,7 @@
 import ./rules/gear { PieceId }
 import ./rules/sample
 import ./rules/step { Pitch, Step }
+import ./rules/tally { Tally }
 import ./rules/trip { Trip }
 
 pub const day_one_text = """
@@ -43,4 +44,38 @@ pub fn day_one(note: Str = "Rub at the lip") -> Trip {
   steps.extend([:head_out, :move_item(:sling, :rigged(1), :written_off), :move_rest(1, :bags)])
   steps.extend([:move_rest(0, :left(0)), :close])
   played(sample.trip(), steps)
+}
+
+// The page saved this before it had a logbook.
+pub const closed_on_day_three = `{"cave":"Cold Kettle Pot","day":3,"stage":"closed",`
+  + `"allowance":3.0,"gear":{"ropes":[{"colour":"red","length":80.0,"pieces":[`
+  + `{"length":32.0,"place":{"left":0},"cut_from":0},{"length":48.0,"place":"bags","cut_from":0}]},`
+  + `{"colour":"blue","length":55.0,"pieces":[{"length":55.0,"place":"bags","cut_from":0}]},`
+  + `{"colour":"yellow","length":40.0,"pieces":[{"length":40.0,"place":"bags","cut_from":0}]},`
+  + `{"colour":"green","length":22.0,"pieces":[{"length":22.0,"place":"bags","cut_from":0}]}],`
+  + `"items":[{"kind":"anchor","place":{"left":0}},{"kind":"anchor","place":"bags"},`
+  + `{"kind":"anchor","place":"bags"},{"kind":"sling","place":"written_off"}]},`
+  + `"pitches":[{"name":"Entrance","depth":28.0,"note":""},{"name":"","note":""}],`
+  + `"at":1,"is_last_pitch_new":false}`
+
+pub const day_three_text = """
+  Cold Kettle Pot, day 3
+
+  Hanging in the cave
+  P1 Entrance (28 m): Red 32 m, 1 anchor
+  P2: nothing
+
+  In the bags: Blue 55 m, Red 48 m, Yellow 40 m, Green 22 m, 2 anchors
+  Written off: 1 sling
+  Deepest drop from the bags: 52 m, allowing 3 m for knots
+  """
+
+pub fn continued(start: Tally, steps: [Step]) -> Tally {
+  var tally = start
+  for step in steps {
+    expect tally.trip().allows(step)
+    tally = tally.after(step)
+  }
+
+  tally
 }

@@ -1,19 +1,19 @@
-// The trip that the page is showing. Every change to it is saved at once, and can be undone.
+// The tally that the page is showing. Every change to it is saved at once, and can be undone.
 import browser
 import storage
 import extra/undo
 import ./rules/sample
 import ./rules/step { Step }
-import ./rules/trip { Trip }
+import ./rules/tally { Tally }
 import ./rules/words
 
-// A trip, with the caption of the step that led to it.
-data Version { trip: Trip, caption: Text }
+// A tally, with the caption of the step that led to it.
+data Version { tally: Tally, caption: Text }
 
 // `:unsent` is the area that outlasts a crash, as when the cold kills a battery.
 live saved = storage.slot(
   "trip",
-  sample.trip(),
+  Tally(sample.trip()),
   area: :unsent,
   shows_notice: false,
   on.outside_change: start_over(),
@@ -28,7 +28,9 @@ var caption = ""
 pub var news = ""
 pub var outside_changes = 0
 
-pub live trip = @saved.value
+live tally = @saved.value
+pub live trip = @tally.trip()
+pub live days = @tally.days()
 pub live is_unreadable = @saved.is_unreadable
 pub live is_unsaved = @saved.has_failed
 pub live can_undo = @history.can_undo()
@@ -39,11 +41,11 @@ pub fn set_locked(is_on: Bool) { @lock.set(is_on) }
 
 // A step that's refused, or that changes nothing, leaves nothing to undo and returns false.
 pub fn record(step: Step) -> ignorable Bool {
-  before = Version { trip: @trip, caption: @caption }
-  after = @trip.after(step)
-  if after == @trip or not save(after) { return false }
+  before = Version { tally: @tally, caption: @caption }
+  after = @tally.after(step)
+  if after == @tally or not save(after) { return false }
 
-  @caption = words.caption(before.trip, step)
+  @caption = words.caption(before.tally.trip(), step)
   @news = @caption
   @history.record(before)
   buzz()
@@ -51,12 +53,12 @@ pub fn record(step: Step) -> ignorable Bool {
 }
 
 // Adds to the step that was last recorded, so that a whole note takes one Undo.
-pub fn amend(step: Step) { _ = save(@trip.after(step)) }
+pub fn amend(step: Step) { _ = save(@tally.after(step)) }
 
 // Every change goes through here. A tab that was frozen can have missed another tab's work, and
 // then this returns false, and the page catches up instead.
-fn save(changed: Trip) -> Bool {
-  shown = @trip
+fn save(changed: Tally) -> Bool {
+  shown = @tally
   is_saved = @saved.change(it => {
     if it != shown { return false }
     it = changed
@@ -73,20 +75,20 @@ fn buzz() {
 }
 
 // Looking at another pitch isn't a step for Undo.
-pub fn visit(pitch: Size) { _ = save(@trip.after(:visit(pitch))) }
+pub fn visit(pitch: Size) { _ = save(@tally.after(:visit(pitch))) }
 
 pub fn undo_step() {
-  var version = Version { trip: @trip, caption: @caption }
+  var version = Version { tally: @tally, caption: @caption }
   if @history.undo(edit version) { restore(version, "Undid: {@caption}") }
 }
 
 pub fn redo_step() {
-  var version = Version { trip: @trip, caption: @caption }
+  var version = Version { tally: @tally, caption: @caption }
   if @history.redo(edit version) { restore(version, version.caption) }
 }
 
 fn restore(version: Version, message: Str) {
-  if not save(version.trip) { return }
+  if not save(version.tally) { return }
   @news = message
   @caption = version.caption
 }

@@ -1,4 +1,5 @@
 // One rope that went underground, and the pieces that it has been cut into.
+import bytes { Bytes }
 import json { Json }
 import ./length { Length, Metres }
 import ./place { Place, Zone }
@@ -31,7 +32,7 @@ pub type Rope {
   claim @pieces.size >= 1
   claim every at in 1..@pieces.size { @pieces[at].cut_from < at }
 
-pub Rope is Json
+pub Rope is Json, Bytes
 
 pub fn Rope.new(colour: Colour, length: Length, place: Place = :bags) -> Rope {
   Rope { colour, length, pieces: [Piece { length, place }] }

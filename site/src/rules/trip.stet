@@ -1,4 +1,5 @@
 // One day's trip, from packing the bags to the closing summary.
+import bytes { Bytes }
 import json { Json }
 import ./gear { Gear, Kind, PieceId }
 import ./length { Allowance, Metres }
@@ -35,7 +36,7 @@ pub type Trip {
   // Packing takes or leaves whole ropes, so it would lose the pieces of one that was still cut.
   claim @stage != :packing or every rope in @gear.ropes { rope.pieces.size == 1 }
 
-pub Trip is Json
+pub Trip is Json, Bytes
 
 pub fn Trip.new(cave: Str, allowance: Allowance) -> Trip {
   Trip { cave, day: 1, stage: :packing, allowance, gear: Gear {}, pitches: [Pitch {}], at: 0 }

@@ -1,0 +1,29 @@
+// Closed days, each just as it was closed.
+import bytes { Bytes }
+import codec
+import gzip
+import ./trip { Trip }
+
+// A logbook is saved again with every tap, so it keeps its days ready packed as one short text.
+pub type Logbook { pub readonly packed: Text, pub readonly days: List<Frozen<Trip>> }
+  claim every day in @days { day.stage == :closed }
+
+pub Logbook is StandIn {
+  fn stand_in(self) -> Text { copy @packed }
+  fn from_stand_in(take packed: Text) -> Logbook? { unpack(packed) }
+}
+
+data Contents { days: List<Frozen<Trip>> }
+Contents is Bytes { is_saved = true }
+
+pub fn Logbook.new(take days: List<Frozen<Trip>>) -> Logbook {
+  require every day in days { day.stage == :closed }
+
+  Logbook { packed: codec.base64(gzip.compress(bytes.encode(Contents { days }))), days }
+}
+
+pub fn unpack(packed: Str) -> Logbook? {
+  unzipped = gzip.decompress(try codec.from_base64(packed)) catch _ { return none }
+  days = (try bytes.try_decode<Contents>(unzipped)).days
+  if days.all(day => day.stage == :closed) { Logbook { packed, days } } else { none }
+}
