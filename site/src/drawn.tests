@@ -5,6 +5,7 @@ import ./rules/gear { PieceId }
 import ./rules/length { Allowance, Length }
 import ./rules/rope { Colour }
 import ./rules/step { Pitch, Step }
+import ./rules/tally { Tally }
 import ./rules/trip { Trip }
 
 pub data HungRope { colour: Colour, length: Length, is_staying: Bool = false }
@@ -39,5 +40,13 @@ pub fn show_trip(tab: BrowserTab, trip: Trip) { tab.store(:unsent, "trip", json.
 pub fn open_trip(trip: Trip) -> BrowserTab {
   tab = open_tab("/")
   show_trip(tab, trip)
+  tab
+}
+
+// Each phone has storage of its own.
+pub fn open_tally(tally: Tally, phone: Str = "A") -> BrowserTab {
+  tab = open_tab("/", browser: phone)
+  tab.resize(390, 780)
+  tab.store(:unsent, "trip", json.encode(tally))
   tab
 }

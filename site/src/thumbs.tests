@@ -126,3 +126,17 @@ pub fn open_with_offcuts() -> BrowserTab {
   cut(tab, "Blue 30 m", "12")
   tab
 }
+
+// The total that's written off, and then the days, or nothing if the logbook is empty.
+pub fn logbook_lines(tab: BrowserTab) -> List<Text> {
+  tap(tab, "Logbook")
+  lines = tab.texts(css(".in-all, .days > button"))
+  tap(tab, "Close")
+  lines
+}
+
+pub fn logbook_text(tab: BrowserTab, day: Str) -> Text? {
+  for button in ["Logbook", css(".days > button", text: day), "Copy as text"] { tap(tab, button) }
+  for button in ["Back to the logbook", "Close"] { tap(tab, button) }
+  tab.copied()
+}

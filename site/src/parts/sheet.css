@@ -13,3 +13,7 @@
 h2 { font-size: 1.25rem; outline: none; overflow-wrap: anywhere; }
 .contents :global(form) { display: flex; flex-direction: column; gap: 0.75rem; }
 .contents :global(form > button) { align-self: stretch; }
+
+/* A long sheet scrolls behind its last row of buttons. */
+.panel:has(:global(.foot)) { padding-bottom: 0; scroll-padding-bottom: 6rem; }
+.contents > :global(.foot) { position: sticky; bottom: 0; padding-block: 0.5rem 1rem; background: #0d0c0a; }

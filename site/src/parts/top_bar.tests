@@ -1,4 +1,4 @@
-import test_tabs { css, wait }
+import test_tabs { BrowserTab, css, wait }
 import ../thumbs { hold, news, open_closed, open_underground, rig_rope, tap }
 
 with test_tabs
@@ -60,16 +60,32 @@ test "however she came to the summary, no tap on any of its buttons changes the 
   tab.resize(390, 1600)
   closed = tab.stored(:unsent, "trip")
   expect tab.is_visible("For tomorrow's team")
-  for button in tab.bounding_boxes(css("button")) {
+  tap_every_button(tab, closed)
+  expect tab.copied() is not none and tab.downloads().size == 2
+}
+
+// The page, or the sheet that's uppermost.
+fn layer(sheets: Int) -> Text { ".frame" + " dialog".repeat(sheets) }
+
+// It goes into any sheet that a button opens. A question would mean that a tap began a large step.
+fn tap_every_button(tab: BrowserTab, closed: Text?) {
+  sheets = tab.count(css("dialog"))
+  for button in tab.bounding_boxes(css("{layer(sheets)} button")) {
     for pause in [50ms, 1s] {
-      tab.finger_down(css(".frame"), button.x + 20.0, button.y + 20.0)
+      if tab.count(css("dialog")) != sheets { break }
+      corner = tab.bounding_box(css(layer(sheets)))
+      tab.finger_down(css(layer(sheets)), button.x - corner.x + 20.0, button.y - corner.y + 20.0)
       tab.finger_up()
       wait(pause)
-      expect tab.stored(:unsent, "trip") == closed and tab.count(css("dialog")) == 0
+      expect tab.stored(:unsent, "trip") == closed and tab.count(css("dialog:not(.panel)")) == 0
     }
+
+    // The last button of each sheet closes it.
+    wait(1s)
+    if tab.count(css("dialog")) > sheets { tap_every_button(tab, closed) }
   }
 
-  expect tab.copied() is not none and tab.downloads().size == 1
+  expect tab.count(css("dialog")) == max(sheets - 1, 0)
 }
 
 test "a long hold on Undo takes back one step, and its lift doesn't tap the padlock" {

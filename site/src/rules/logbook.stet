@@ -2,6 +2,9 @@
 import bytes { Bytes }
 import codec
 import gzip
+import ./gear { Kind }
+import ./length { Metres }
+import ./stocktake { hardware_where, tenths_where }
 import ./trip { Trip }
 
 // A logbook is saved again with every tap, so it keeps its days ready packed as one short text.
@@ -26,4 +29,17 @@ pub fn unpack(packed: Str) -> Logbook? {
   unzipped = gzip.decompress(try codec.from_base64(packed)) catch _ { return none }
   days = (try bytes.try_decode<Contents>(unzipped)).days
   if days.all(day => day.stage == :closed) { Logbook { packed, days } } else { none }
+}
+
+// What's written off is gone by the next morning, so no thing is counted on two days.
+pub fn rope_written_off(days: [Frozen<Trip>]) -> Metres {
+  claim result.units == days.sum(day => tenths_where(day.gear, place => place == :written_off))
+
+  Metres.units(days.sum(day => day.gear.metres_in(:written_off).units))
+}
+
+pub fn hardware_written_off(days: [Frozen<Trip>], kind: Kind) -> Size {
+  claim result == days.sum(day => hardware_where(day.gear, kind, place => place == :written_off))
+
+  days.sum(day => day.gear.count(kind, :written_off))
 }

@@ -1,6 +1,7 @@
 // The closing summary as plain text, for people to read.
 import ./gear { Gear }
 import ./length { in_metres }
+import ./logbook
 import ./place { Place }
 import ./reach
 import ./trip { Trip }
@@ -8,7 +9,7 @@ import ./words
 
 pub fn text(trip: Trip) -> Text {
   gear = trip.gear
-  var lines: List<Text> = ["{trip.cave}, day {trip.day}", "", "Hanging in the cave"]
+  var lines: List<Text> = [words.day_title(trip), "", "Hanging in the cave"]
   for pitch, details in trip.pitches {
     lines.push("{words.pitch_title(pitch, details)}: {hanging(gear, pitch)}")
     if words.reminder(trip, pitch) is some(reminder) { lines.push("  {reminder}") }
@@ -51,4 +52,14 @@ pub fn headline(trip: Trip) -> Text {
   if bare.size == trip.pitches.size { return "No rope is hanging in the cave." }
   total = "{in_metres(trip.gear.metres_in(:pitches))} of rope is hanging in the cave."
   if bare.is_empty() { total } else { "{total} There's none on {bare.join(", ")}." }
+}
+
+// Gives "40 m of rope, 1 anchor and 2 slings written off in all."
+pub fn written_off_in_all(days: [Frozen<Trip>]) -> Text {
+  var things = words.hardware(kind => logbook.hardware_written_off(days, kind))
+  rope = logbook.rope_written_off(days)
+  if rope > 0.0 { things.insert(0, "{in_metres(rope)} of rope") }
+  last = things.pop() else return "Nothing has been written off."
+  all = if things.is_empty() { last } else { "{things.join(", ")} and {last}" }
+  "{all} written off in all."
 }

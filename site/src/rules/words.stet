@@ -6,6 +6,8 @@ import ./reach
 import ./step { Pitch, Step }
 import ./trip { Trip }
 
+pub fn day_title(trip: Trip) -> Text { "{trip.cave}, day {trip.day}" }
+
 pub fn pitch_number(pitch: Size) -> Text { "P{pitch + 1}" }
 
 pub fn whereabouts(place: Place) -> Text {

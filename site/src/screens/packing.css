@@ -32,6 +32,10 @@
   background: var(--rock);
 }
 
+/* The bar's own buttons are always in sight, so giving one the focus needn't scroll the page. */
+.pinned > :global(button) { scroll-margin-bottom: -5rem; }
+.pinned > :global(button.primary) { flex-grow: 1.6; }
+
 /* This rides on the bar until the list has ended, and then goes behind the next section. */
 .more-below {
   position: sticky;

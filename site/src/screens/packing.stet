@@ -13,6 +13,7 @@ import ../rules/rope { Colour }
 import ../rules/step { PackedCount }
 import ../session
 import ./cave_name { CaveName }
+import ./logbook { LogbookButton }
 
 pub view Packing() {
   <main class="screen">
@@ -36,6 +37,7 @@ pub view Packing() {
     </section>
     if session.trip.day > 1 { <AlreadyRigged/> }
     <div class="actions pinned">
+      <LogbookButton/>
       <HoldStep label="Go underground" step={:go_down} is_primary={true}/>
     </div>
   </main>
