@@ -61,7 +61,7 @@ test "however she came to the summary, no tap on any of its buttons changes the 
   closed = tab.stored(:unsent, "trip")
   expect tab.is_visible("For tomorrow's team")
   tap_every_button(tab, closed)
-  expect tab.copied() is not none and tab.downloads().size == 2
+  expect tab.copied() is not none and tab.downloads().size == 4
 }
 
 // The page, or the sheet that's uppermost.

@@ -7,6 +7,7 @@ import ../rules/report
 import ../rules/trip { Trip }
 import ../rules/words
 import ../session
+import ./hand_over { HandOverButton }
 
 pub view LogbookButton() {
   var is_open = false
@@ -26,6 +27,7 @@ view LogbookSheet(on.close) {
       </div>
     }
     <div class="across foot">
+      <HandOverButton/>
       <Button class="primary" on.tap={on.close()}>"Close"</Button>
     </div>
   </Sheet>

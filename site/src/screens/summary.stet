@@ -3,6 +3,7 @@ import ../parts/closed_day { DayAsText, DayDetails, Headline }
 import ../parts/hold { HoldStep }
 import ../rules/words
 import ../session
+import ./hand_over { HandOverButton }
 import ./logbook { LogbookButton }
 
 pub view Summary() {
@@ -17,7 +18,7 @@ pub view Summary() {
     <DayDetails trip={trip}/>
     <div class="group">
       <DayAsText trip={trip}/>
-      <div class="across"><LogbookButton/></div>
+      <div class="across"><LogbookButton/><HandOverButton/></div>
       <div class="across">
         <HoldStep label="Reopen the count" step={:reopen}/>
         <HoldStep label="Pack for day {trip.day + 1}" step={:next_day} is_primary={true}/>

@@ -1,0 +1,65 @@
+// A logbook as text that can be sent in a message, and read back however that was laid out.
+import crc
+import unicode
+import ./logbook { Logbook }
+import ./trip { Trip }
+
+// No bracket is found in a packed logbook, and a messaging app makes nothing of these marks.
+const opening = "[Rope Left handover]"
+const closing = "[End of handover]"
+
+pub table Refusal | advice: Str {
+  not_a_handover  | "That isn't a handover. Ask the other team to tap Hand over, and send what it gives."
+  cut_short       | "That handover is cut short. Paste all of it, or ask for it as a file."
+  altered         | "That handover was changed on the way. Ask for it again, as a file if you can."
+  several         | "That has more than one handover in it. Paste just the latest."
+  does_not_add_up | "That handover doesn't add up. Ask the other team to check their logbook, and hand over again."
+}
+
+// A logbook that has been read from a handover, and has a day to carry on from.
+pub type Handover { pub readonly logbook: Logbook }
+  claim @logbook.days.size >= 1
+
+pub fn Handover.latest(self) -> read Trip { @logbook.days[@logbook.days.size - 1].value }
+
+pub fn write(days: [Frozen<Trip>]) -> Text { wrap(Logbook(days.list()).packed) }
+
+fn wrap(packed: Str) -> Text { "{opening}\n{packed}\n[{checksum(packed)}]\n{closing}" }
+
+fn checksum(packed: Str) -> Text { crc.crc32(0, packed).hex(8) }
+
+pub fn read_message(message: Str) -> Handover fails Refusal {
+  book = logbook.unpack(unwrap(message)) else fail Refusal.does_not_add_up
+  if book.days.is_empty() or book.days.any(day => not (1 <= day.day < Int.max_value())) {
+    fail Refusal.does_not_add_up
+  }
+
+  Handover { logbook: book }
+}
+
+fn unwrap(message: Str) -> Text fails Refusal {
+  (text, start, end) = (squeezed(message), squeezed(opening), squeezed(closing))
+  found = text.split_text(start).list()[1..].map(rest => rest.cut_text(end))
+  (inside, after) = found.first() else {
+    fail if text.contains(end) { Refusal.cut_short } else { Refusal.not_a_handover }
+  }
+
+  // Pasting twice does no harm, but of two that differ, the wrong one might be taken.
+  if found.any(((other, _)) => other != inside) { fail Refusal.several }
+  if after is none { fail Refusal.cut_short }
+  (packed, sum) = inside.cut('[')
+  if sum != "{checksum(packed)}]" { fail Refusal.altered }
+  packed
+}
+
+// Some apps break a long word with spaces that can't be seen.
+fn squeezed(text: Str) -> Text {
+  var kept = ""
+  for word in unicode.words(text) {
+    for char in word.chars {
+      if not unicode.is_default_ignorable(char) { kept.push_char(char) }
+    }
+  }
+
+  kept
+}

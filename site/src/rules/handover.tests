@@ -1,0 +1,105 @@
+import bytes
+import codec
+import gzip
+import json
+import ../cases { continued, day_one, day_one_text }
+import ./sample
+import ./tally { Tally }
+
+fn of_day_one() -> Text { write(Tally(day_one()).days()) }
+
+fn is_day_one(message: Str) -> Bool { read_message(message).logbook.days == [Frozen.of(day_one())] }
+
+fn is_refused(message: Str) -> Bool {
+  _ = read_message(message) catch _ { return true }
+  false
+}
+
+test "line breaks, spaces and words around a handover do no harm" {
+  gap = each("\n", "\r\n", " ", "\t", "\u{a0}", "\u{200b}", "\u{ad}", "\u{2028}")
+  lines = of_day_one().bytes.chunks(each(1, 60)).map(line => line.utf8_lossy())
+  expect is_day_one("Here you go\n{lines.join(gap)}\nGood luck")
+}
+
+test "any words may come before and after" (before: Text, after: Text) {
+  if not (before + after).contains(opening) { expect is_day_one("{before}{of_day_one()}{after}") }
+}
+
+test "what isn't a handover is refused" {
+  text = each("", " \n", day_one_text, json.encode(Tally(day_one())))
+  expect read_message(text) fails Refusal.not_a_handover
+}
+
+test "a handover that's cut short anywhere, at either end, is refused" {
+  whole = of_day_one()
+  expect read_message(whole[..whole.size / 2]) fails Refusal.cut_short
+  expect read_message(whole[whole.size / 2..]) fails Refusal.cut_short
+  for at in 1..whole.size { expect is_refused(whole[..at]) and is_refused(whole[at..]) }
+}
+
+test "a handover with any one character changed, dropped or added is refused" {
+  whole = of_day_one()
+  expect read_message(whole.replace("H4s", "H4t")) fails Refusal.altered
+  other = each("A", "z", "0", "=", "[", "é", "")
+  for at in 1..whole.size {
+    if not whole[at].is_space() and whole[at..=at] != other {
+      expect is_refused(whole[..at] + other + whole[at + 1..])
+    }
+
+    if other != "" and whole[at - 1..at] != other {
+      expect is_refused(whole[..at] + other + whole[at..])
+    }
+  }
+}
+
+test "the same handover twice is accepted, and two that differ are refused" {
+  earlier = of_day_one()
+  later = write(Tally(day_one(note: "Dry")).days())
+  expect is_day_one(earlier + earlier)
+  expect read_message(earlier + later) fails Refusal.several
+  expect read_message(earlier + later[..200]) fails Refusal.several
+}
+
+// A handover that's whole, but that no honest phone wrote.
+fn forged(contents: [u8]) -> Text { wrap(codec.base64(gzip.compress(contents))) }
+
+data Days is bytes.Bytes { days: List<Frozen<Trip>> }
+
+fn encoded(days: [Trip]) -> List<u8> {
+  bytes.encode(Days { days: days.map(day => Frozen.of(day)) })
+}
+
+fn numbered(day: Int) -> Trip {
+  json.decode<Trip>(json.encode(day_one()).replace(`"day":1`, "\"day\":{day}"))
+}
+
+test "a handover is refused if its days are missing, unclosed or misnumbered" {
+  expect is_day_one(forged(encoded([numbered(1)])))
+  wrong: List<List<Trip>> = [
+    [],
+    [sample.trip(), day_one()],
+    [numbered(0)],
+    [numbered(Int.max_value())],
+  ]
+  expect read_message(forged(encoded(each(wrong)))) fails Refusal.does_not_add_up
+}
+
+test "a handover is refused if a rope's pieces don't add up" {
+  // The red rope's 80 m is 800 tenths.
+  honest = encoded([day_one()])
+  wrong = honest.replace(bytes.encode(Tenths(800)), bytes.encode(Tenths(900)))
+  expect is_day_one(forged(honest))
+  expect read_message(forged(wrong)) fails Refusal.does_not_add_up
+}
+
+type Tenths = distinct Int
+Tenths is bytes.Bytes
+
+test "each day arrives exactly, whatever its note" (note: Text) {
+  typed = each(note, "Keep \"left\"\nÉcho ⚠", "{opening} {closing}")
+  days = continued(Tally(day_one(note: typed)), [
+    :next_day, :change_cave, :go_down, :head_out, :close,
+  ]).days()
+  expect read_message(write(days)).logbook.days == days
+  expect days[0].pitches[0].note == typed
+}
