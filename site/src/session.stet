@@ -2,6 +2,7 @@
 import browser
 import storage
 import extra/undo
+import ./rules/handover { Handover }
 import ./rules/sample
 import ./rules/step { Step }
 import ./rules/tally { Tally }
@@ -41,11 +42,20 @@ pub fn set_locked(is_on: Bool) { @lock.set(is_on) }
 
 // A step that's refused, or that changes nothing, leaves nothing to undo and returns false.
 pub fn record(step: Step) -> ignorable Bool {
-  before = Version { tally: @tally, caption: @caption }
   after = @tally.after(step)
-  if after == @tally or not save(after) { return false }
+  after != @tally and record_change(after, words.caption(@trip, step))
+}
 
-  @caption = words.caption(before.tally.trip(), step)
+// This is a step for Undo even if it changes nothing, or Undo would take back the one before it.
+pub fn take_over(handover: Handover) {
+  _ = record_change(@tally.after_taking(handover), "Took over from day {handover.latest().day}")
+}
+
+fn record_change(after: Tally, name: Text) -> Bool {
+  before = Version { tally: @tally, caption: @caption }
+  if not save(after) { return false }
+
+  @caption = name
   @news = @caption
   @history.record(before)
   buzz()

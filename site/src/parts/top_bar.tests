@@ -80,7 +80,7 @@ fn tap_every_button(tab: BrowserTab, closed: Text?) {
       expect tab.stored(:unsent, "trip") == closed and tab.count(css("dialog:not(.panel)")) == 0
     }
 
-    // The last button of each sheet closes it.
+    // Each sheet has a button that closes it.
     wait(1s)
     if tab.count(css("dialog")) > sheets { tap_every_button(tab, closed) }
   }

@@ -2,6 +2,7 @@
 import crc
 import unicode
 import ./logbook { Logbook }
+import ./report
 import ./trip { Trip }
 
 // No bracket is found in a packed logbook, and a messaging app makes nothing of these marks.
@@ -21,6 +22,22 @@ pub type Handover { pub readonly logbook: Logbook }
   claim @logbook.days.size >= 1
 
 pub fn Handover.latest(self) -> read Trip { @logbook.days[@logbook.days.size - 1].value }
+
+// The days on this phone that the handover lacks. Two caves can share a name, so a day is known by
+// all that its summary says, and each of the handover's days stands in for only one.
+pub fn Handover.would_lose(self, days: [Frozen<Trip>]) -> List<Frozen<Trip>> {
+  var unmatched = @logbook.days.map(day => report.text(day.value))
+  var lost = List<Frozen<Trip>>()
+  for day in days {
+    if unmatched.find(report.text(day.value)) is some(at) {
+      _ = unmatched.remove(at)
+    } else {
+      lost.push(day)
+    }
+  }
+
+  lost
+}
 
 pub fn write(days: [Frozen<Trip>]) -> Text { wrap(Logbook(days.list()).packed) }
 

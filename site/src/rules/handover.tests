@@ -103,3 +103,14 @@ test "each day arrives exactly, whatever its note" (note: Text) {
   expect read_message(write(days)).logbook.days == days
   expect days[0].pitches[0].note == typed
 }
+
+test "a day is lost if the handover lacks it or has it differently, and only then" {
+  (dry, wet) = (Frozen.of(day_one(note: "Dry")), Frozen.of(day_one(note: "Wet")))
+  offer = read_message(write([dry]))
+  expect offer.would_lose([]).is_empty() and offer.would_lose([dry]).is_empty()
+  expect offer.would_lose([wet]) == [wet] and offer.would_lose([wet, dry, dry]) == [wet, dry]
+
+  // She only looked at another pitch before closing the count again.
+  looked = continued(Tally(dry.value), [:reopen, :visit(0), :close]).days()
+  expect looked != [dry] and offer.would_lose(looked).is_empty()
+}

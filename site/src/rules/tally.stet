@@ -2,6 +2,7 @@
 // a crash or a full phone can't keep a change to one and lose the change to the other.
 import format
 import json { Json }
+import ./handover { Handover }
 import ./logbook { Logbook }
 import ./step { Step }
 import ./trip { Trip }
@@ -29,4 +30,10 @@ pub fn Tally.after(self, step: Step) -> Tally {
     :next_day => Tally { today, earlier: Logbook(@days()) }
     else => self
   }
+}
+
+// The morning after the handover's latest day, with this phone's own allowance for knots.
+pub fn Tally.after_taking(self, handover: Handover) -> Tally {
+  morning = handover.latest().after(:next_day).after(:set_allowance(@trip().allowance))
+  Tally { today: format.Flat(morning), earlier: handover.logbook }
 }

@@ -14,6 +14,7 @@ import ../rules/step { PackedCount }
 import ../session
 import ./cave_name { CaveName }
 import ./logbook { LogbookButton }
+import ./take_over { TakeOverButton }
 
 pub view Packing() {
   <main class="screen">
@@ -38,6 +39,7 @@ pub view Packing() {
     if session.trip.day > 1 { <AlreadyRigged/> }
     <div class="actions pinned">
       <LogbookButton/>
+      <TakeOverButton/>
       <HoldStep label="Go underground" step={:go_down} is_primary={true}/>
     </div>
   </main>

@@ -5,6 +5,7 @@ import ../rules/words
 import ../session
 import ./hand_over { HandOverButton }
 import ./logbook { LogbookButton }
+import ./take_over { TakeOverButton }
 
 pub view Summary() {
   trip = session.trip
@@ -18,7 +19,7 @@ pub view Summary() {
     <DayDetails trip={trip}/>
     <div class="group">
       <DayAsText trip={trip}/>
-      <div class="across"><LogbookButton/><HandOverButton/></div>
+      <div class="across"><LogbookButton/><HandOverButton/><TakeOverButton/></div>
       <div class="across">
         <HoldStep label="Reopen the count" step={:reopen}/>
         <HoldStep label="Pack for day {trip.day + 1}" step={:next_day} is_primary={true}/>
