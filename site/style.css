@@ -126,5 +126,5 @@ button.rope small { font-size: 0.9375rem; text-align: end; }
 .actions > .minor { flex: 0 0 4.75rem; color: var(--dim); font-size: 0.875rem; }
 
 /* A toast sits above the summary's buttons, and not on them. */
-.toasts { --toasts-inset: auto 1rem 9rem auto; }
+.toasts { --toasts-inset: auto 1rem 13rem auto; }
 .toasts button { min-height: 2rem; border: 0; }
