@@ -20,23 +20,40 @@ pub table Refusal | advice: Str {
 // A logbook that has been read from a handover, and has a day to carry on from.
 pub type Handover { pub readonly logbook: Logbook }
   claim @logbook.days.size >= 1
+  claim every day in @logbook.days { 1 <= day.day < Int.max_value() }
 
 pub fn Handover.latest(self) -> read Trip { @logbook.days[@logbook.days.size - 1].value }
 
 // The days on this phone that the handover lacks. Two caves can share a name, so a day is known by
 // all that its summary says, and each of the handover's days stands in for only one.
 pub fn Handover.would_lose(self, days: [Frozen<Trip>]) -> List<Frozen<Trip>> {
+  claim every text: Text {
+    reading(result, text) == max(reading(days, text) - reading(@logbook.days, text), 0)
+  }
+
+  claim every day in result { days.has(day) }
+
   var unmatched = @logbook.days.map(day => report.text(day.value))
   var lost = List<Frozen<Trip>>()
-  for day in days {
-    if unmatched.find(report.text(day.value)) is some(at) {
-      _ = unmatched.remove(at)
+  for at, day in days {
+    invariant every text: Text {
+      spare = reading(@logbook.days, text) - reading(days[..at], text)
+      unmatched.count(other => other == text) == max(spare, 0)
+        and reading(lost, text) == max(-spare, 0)
+    }
+
+    if unmatched.find(report.text(day.value)) is some(found) {
+      _ = unmatched.remove(found)
     } else {
       lost.push(day)
     }
   }
 
   lost
+}
+
+spec fn reading(days: [Frozen<Trip>], text: Str) -> Int {
+  days.count(day => report.text(day.value) == text)
 }
 
 pub fn write(days: [Frozen<Trip>]) -> Text { wrap(Logbook(days.list()).packed) }

@@ -26,6 +26,8 @@ pub fn Logbook.new(take days: List<Frozen<Trip>>) -> Logbook {
 }
 
 pub fn unpack(packed: Str) -> Logbook? {
+  claim if result is some(book) { book.packed == packed }
+
   unzipped = gzip.decompress(try codec.from_base64(packed)) catch _ { return none }
   days = (try bytes.try_decode<Contents>(unzipped)).days
   if days.all(day => day.stage == :closed) { Logbook { packed, days } } else { none }

@@ -20,7 +20,7 @@ pub fn Tally.days(self) -> List<Frozen<Trip>> {
   if @trip().stage == :closed { @earlier.days + [Frozen.of(@trip())] } else { @earlier.days }
 }
 
-pub fn Tally.after(self, step: Step) -> Tally {
+pub fn Tally.after(take self, step: Step) -> Tally {
   trip = @trip()
   today = format.Flat(trip.after(step))
   if trip.stage != :closed { return Tally { ..self, today } }

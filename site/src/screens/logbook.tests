@@ -2,7 +2,6 @@ import test_tabs { BrowserTab, css, open_tab }
 import ../cases { closed_on_day_three, continued, day_one, day_one_text, day_three_text }
 import ../drawn { open_tally }
 import ../rules/gear { PieceId }
-import ../rules/step { Step }
 import ../rules/tally { Tally }
 import ../thumbs {
   cut, describe, hold, key_in, logbook_lines, logbook_text, rig_rope, set_depth, tap,

@@ -2,8 +2,6 @@ import json
 import test_tabs { BrowserTab, css, open_tab, role, wait }
 import ../cases { closed_on_day_three, continued, day_one, day_one_text }
 import ../drawn { open_tally }
-import ../rules/gear { PieceId }
-import ../rules/sample
 import ../rules/tally { Tally }
 import ../thumbs {
   describe, drop, hold, key_in, ledger_rows, logbook_lines, logbook_text, news, rig_rope, tap,

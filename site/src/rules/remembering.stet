@@ -1,0 +1,36 @@
+// What a pitch remembers of its rigging, and when it says so. Nothing here runs in the page.
+import ./gear { Kind }
+import ./rigging { Strand }
+import ./step { Step }
+import ./stocktake { hardware_where, has_rope }
+import ./trip { Trip }
+import ./words
+
+spec fn is_roped(trip: Trip, pitch: Size) -> Bool {
+  has_rope(trip.gear, :rigged(pitch)) or has_rope(trip.gear, :left(pitch))
+}
+
+pub proof fn heading_out_remembers_a_roped_pitch(trip: Trip, pitch: Size, kind: Kind) {
+  require trip.stage == :going_down and is_roped(trip, pitch)
+  claim trip.after(:head_out).last_rigging(pitch) is some(rigging)
+    and rigging.ropes
+      == trip.gear.lines_on(pitch).map(line => Strand { colour: line.colour, length: line.length })
+    and rigging.count(kind)
+      == hardware_where(trip.gear, kind, place => place == :rigged(pitch) or place == :left(pitch))
+}
+
+pub proof fn nothing_else_changes_what_a_pitch_remembers(trip: Trip, step: Step, pitch: Size) {
+  require step != :change_cave and not (step == :head_out and is_roped(trip, pitch))
+  require trip.day < Int.max_value() and pitch < trip.after(step).pitches.size
+  claim trip.after(step).last_rigging(pitch) == trip.last_rigging(pitch)
+}
+
+pub proof fn another_cave_remembers_nothing(trip: Trip, pitch: Size) {
+  require trip.stage == :packing
+  claim trip.after(:change_cave).last_rigging(pitch) is none
+}
+
+pub proof fn the_reminder_shows_just_while_there_is_no_rope(trip: Trip, pitch: Size) {
+  claim (words.reminder(trip, pitch) is none)
+    == (is_roped(trip, pitch) or trip.last_rigging(pitch) is none)
+}
