@@ -62,12 +62,17 @@ Added spaces or line breaks, and words before or after a handover, do no harm. O
 altered or doesn't add up is refused, and so is anything else. A handover that's refused or
 cancelled changes nothing.
 
+One day with the sample kit hands over in about 400 characters. **Sixty days of 30 pitches, 40 ropes
+and 300 pieces of hardware take about 58,000 characters (58 KB),** with a line's note on each pitch
+and everything moved every day. Some messaging apps cut a text that long, so send the file. With
+that logbook, a tap underground takes 5 or 6 ms on a desktop, against 5 ms with one day.
+
 ### Stray taps
 
 - The large steps have to be held. From a keyboard, they ask instead. Locking or leaving the page
   calls either off.
 - No tap changes a closed trip. On the summary, Undo and Redo are large steps too. It doesn't lock,
-  and copying or saving it takes just a tap.
+  and copying it, saving it or handing it over takes just a tap.
 - A second tap in the same spot within a fifth of a second is ignored.
 - Underground, the screen locks when the phone sleeps or you leave the page, and by its padlock.
   Locked, it still shows the drop and the hardware in the bags.
@@ -119,22 +124,38 @@ can't change them too.
   changes only the bags, and starting another cave keeps just the bags (overnight.stet).
 - **The list for a pitch or the bags is whole.** It has each rope that's there once, with its true
   colour and length, and no other. The counts of hardware are right too (gear.stet).
+- **A later day never changes an earlier one in the logbook.** Closing adds just that trip,
+  reopening takes out just that one, and no other step changes the logbook, or a trip that's closed
+  (keeping.stet). The total written off is the sum of its days' (logbook.stet).
+- **Taking over loses and invents nothing.** Once a handover has been read, the logbook becomes just
+  its days. The next morning has the latest day's cave and pitches, the same gear on each pitch and
+  in the bags, and this phone's allowance. Packing a logbook into text, to save or to send, gives
+  back the same days (keeping.stet). Finding that text in a message, and refusing a damaged one,
+  is only tested.
+- **The days that would be lost are just those that the handover lacks,** where two days are the
+  same if their summaries read the same (handover.stet). What a summary says is only tested.
+- **A pitch remembers what was on it** when a team headed out with rope on it, and only that or
+  starting another cave changes what it remembers. It has a reminder just while it remembers
+  something and has no rope (remembering.stet).
 
 **The proofs stop** at those values and lists. They say nothing of the views and the text that are
-made from them, or of the Undo button, which puts back an earlier trip. Taking a step and working
+made from them, or of the Undo button, which puts back an earlier tally. Taking a step and working
 out the deepest drop can't panic, unless the day's number overflows. Other calls aren't covered.
 
 A saved trip is **checked as it's read**. If a rope's pieces don't add up, or gear is on a pitch
 that doesn't exist, or it's closed with something uncounted, the page says that it couldn't be read.
+Each day in a logbook or a handover is checked in the same way, and has to be closed.
 
-The rest is **only tested**: that each button takes the step that it names, all that the screens and
-the summary show, each change's caption, which stage may follow which, the keypad, Undo and Redo,
-the guards against stray taps, that no tap changes a closed trip, what fits a small phone, saving,
-and two tabs at once. Random trips of three days are compared with a plain notebook in model.tests.
-On random pitches, the list to pick from and the sketch are each compared with the warning of a
-short rope. site/test/offline.mjs opens the built site in Chromium, restarts that with a stalled
-signal and then with none, kills it three seconds after a change, and finishes the trip. A real loss
-of power hasn't been tried.
+The rest is **only tested**: that a refused or cancelled handover changes nothing, that each button
+takes the step that it names, all that the screens and the summary show, each change's caption,
+which stage may follow which, the keypad, Undo and Redo, the guards against stray taps, that no tap
+changes a closed trip, what fits a small phone, saving, and two tabs at once. Random trips of three
+days are compared with a plain notebook in model.tests. On random pitches, the list to pick from and
+the sketch are each compared with the warning of a short rope. site/test/offline.mjs opens the built
+site in Chromium, restarts that with a stalled signal and then with none, kills it three seconds
+after a change, and finishes the trip. A real loss of power hasn't been tried.
+site/test/expedition.mjs saves the sixty large days, times a tap, and hands them to a second browser
+with no signal.
 
 ## Where the brief was silent
 
@@ -153,6 +174,12 @@ of power hasn't been tried.
   says "4 m short" if rigging it would leave that warning, and otherwise "reaches 89 m in all".
 - The sketch draws a pitch's ropes one below the other, as they're listed, with a mark at each
   change. They end at the floor unless they're flagged, and then well above it. It isn't to scale.
+- Heading out again after *Back to rigging* counts as heading out, so a pitch that still has rope
+  then remembers what's on it by then. Rope that's rigged only on the way out isn't remembered.
+- A day that was reopened and closed again with the same summary isn't warned of as lost.
+- The same handover pasted twice is accepted. Two that differ are refused, so that the wrong one
+  isn't taken.
+- A handover's checksum catches accidents and not forgery, and anyone who has the text can read it.
 
 ## The code
 
@@ -162,11 +189,12 @@ of power hasn't been tried.
     stet prove
     stet release        # writes the site to site/dist
 
-In site/src, rules/ has the rules, with no vars or views. session.stet saves the trip and keeps
-Undo, screens/ has each stage, and parts/ has what they share. saved/ records the saved trip's
-layout, so that a later version can't misread it.
+In site/src, rules/ has the rules, with no vars or views. session.stet saves the tally and keeps
+Undo, screens/ has each stage, and parts/ has what they share. The tally is the trip and the earlier
+days, saved as one value so that they can't fall out of step. saved/ records its layout, and the
+handover's, so that a later version can't misread them.
 
-It uses Stet's look, dialog, tabs, toasts, icons, data_table and undo. It leaves out menus and
-combobox for picking a rope, since those are small floating lists and a cold thumb needs full-width
-rows. It leaves out shortcuts too, since its only keys are the keypad's digits. It draws its own
-notice of a failed save, since Stet's is white and lies over the buttons.
+It uses Stet's look, dialog, tabs, toasts, icons, data_table, undo and uploads' file button. It
+leaves out menus and combobox for picking a rope, since those are small floating lists and a cold
+thumb needs full-width rows. It leaves out shortcuts too, since its only keys are the keypad's
+digits. It draws its own notice of a failed save, since Stet's is white and lies over the buttons.
