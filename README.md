@@ -178,7 +178,7 @@ with no signal.
   then remembers what's on it by then. Rope that's rigged only on the way out isn't remembered.
 - A day that was reopened and closed again with the same summary isn't warned of as lost.
 - The same handover pasted twice is accepted. Two that differ are refused, so that the wrong one
-  isn't taken.
+  isn't taken, and so is a whole one that's followed by one cut short.
 - A handover's checksum catches accidents and not forgery, and anyone who has the text can read it.
 
 ## The code

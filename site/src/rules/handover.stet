@@ -73,14 +73,18 @@ pub fn read_message(message: Str) -> Handover fails Refusal {
 
 fn unwrap(message: Str) -> Text fails Refusal {
   (text, start, end) = (squeezed(message), squeezed(opening), squeezed(closing))
-  found = text.split_text(start).list()[1..].map(rest => rest.cut_text(end))
-  (inside, after) = found.first() else {
+  marked = text.split_text(start).list()[1..].map(rest => rest.cut_text(end))
+  if marked.is_empty() {
     fail if text.contains(end) { Refusal.cut_short } else { Refusal.not_a_handover }
   }
 
-  // Pasting twice does no harm, but of two that differ, the wrong one might be taken.
-  if found.any(((other, _)) => other != inside) { fail Refusal.several }
+  // The words around a handover may mention its marks, or quote its first line.
+  found = marked.filter(((rest, _)) => rest.starts_with(logbook.packed_start))
+  (inside, after) = found.last() else marked[0]
   if after is none { fail Refusal.cut_short }
+
+  // Pasting twice does no harm, but of two that differ, the wrong one might be taken.
+  if found.any(((other, rest)) => rest is not none and other != inside) { fail Refusal.several }
   (packed, sum) = inside.cut('[')
   if sum != "{checksum(packed)}]" { fail Refusal.altered }
   packed

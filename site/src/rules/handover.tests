@@ -22,7 +22,16 @@ test "line breaks, spaces and words around a handover do no harm" {
 }
 
 test "any words may come before and after" (before: Text, after: Text) {
-  if not (before + after).contains(opening) { expect is_day_one("{before}{of_day_one()}{after}") }
+  // That would be a second handover and not words, which has a test of its own below.
+  if squeezed(before + after).contains("[RopeLefthandover]H4sI") { return }
+  expect is_day_one("{before}{of_day_one()}{after}")
+}
+
+test "the words around a handover may mention its marks, or quote its first line" {
+  whole = of_day_one()
+  mention = each("[RopeLefthandover]", opening, closing, "Paste from {opening} to {closing}.")
+  expect is_day_one(mention + whole) and is_day_one(whole + mention)
+  expect is_day_one("Subject: {whole[..70]}…\n{whole}")
 }
 
 test "what isn't a handover is refused" {
@@ -57,7 +66,7 @@ test "the same handover twice is accepted, and two that differ are refused" {
   later = write(Tally(day_one(note: "Dry")).days())
   expect is_day_one(earlier + earlier)
   expect read_message(earlier + later) fails Refusal.several
-  expect read_message(earlier + later[..200]) fails Refusal.several
+  expect read_message(earlier + later[..200]) fails Refusal.cut_short
 }
 
 // A handover that's whole, but that no honest phone wrote.

@@ -19,6 +19,9 @@ pub Logbook is StandIn {
 data Contents { days: List<Frozen<Trip>> }
 Contents is Bytes { is_saved = true }
 
+// Every packed logbook begins with this, which is gzip's own mark in base64.
+pub const packed_start = "H4sI"
+
 pub fn Logbook.new(take days: List<Frozen<Trip>>) -> Logbook {
   require every day in days { day.stage == :closed }
 
