@@ -44,6 +44,17 @@ A pitch remembers the ropes and hardware that were on it when a team last headed
 it. While it has no rope, it says "Last rigged with Blue 55 m, 3 anchors, 2 slings": at the pitch
 going down, beside the sketch, and in the summary's text. That counts in no total.
 
+### Rigging as before
+
+Going down, a pitch with that reminder offers *Rig as before* beside *Pick a rope*. Holding it rigs
+the ropes that the reminder names, which are known by their colour and length, and makes each kind
+of hardware up to the reminder's number. Any extra stays on. You stay at that pitch, and can change
+any of it as usual. One Undo takes back all that the hold did and nothing else, a stray tap never
+does it, and it changes no day in the logbook.
+
+**It's all or nothing.** If the bags lack any of it, the button can't be held, and says what they
+lack. Rig that pitch by hand.
+
 ### Handing over
 
 Once there's a closed day, *Hand over*, on the summary and in the logbook, gives the whole logbook
@@ -176,6 +187,9 @@ with no signal.
   change. They end at the floor unless they're flagged, and then well above it. It isn't to scale.
 - Heading out again after *Back to rigging* counts as heading out, so a pitch that still has rope
   then remembers what's on it by then. Rope that's rigged only on the way out isn't remembered.
+- *Rig as before* never rigs part of a reminder, since "P2 rigged as before" would then be untrue.
+  It doesn't cut a longer rope to length, or take gear that's on another pitch or written off. A
+  rope that's named twice takes two. Hardware that's marked as staying counts as on the pitch.
 - A day that was reopened and closed again with the same summary isn't warned of as lost.
 - The same handover pasted twice is accepted. Two that differ are refused, so that the wrong one
   isn't taken, and so is a whole one that's followed by one cut short.
