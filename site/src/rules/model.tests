@@ -35,6 +35,7 @@ type Move =
   | item(kind: Kind, from: Spot, to: Spot)
   | rig_item(kind: Kind, on: Shaft)
   | rope(pick: Few, to: Spot)
+  | as_before(on: Shaft)
   | cut(pick: Few, offcut: Length)
   | undo_cut(pick: Few)
   | rest(of: Shaft, to: Spot)
@@ -47,7 +48,13 @@ type Move =
 data Strand { label: PieceId, colour: Colour, length: Metres }
 data Pile { hardware: List<Kind> = [], ropes: List<Strand> = [] }
 data Cut { kept: PieceId, offcut: PieceId }
-data Notebook { piles: List<Pile>, cuts: List<Cut> = [], stage: Stage = :packing }
+
+data Notebook {
+  piles: List<Pile>,
+  cuts: List<Cut> = [],
+  stage: Stage = :packing,
+  last_rigged: Map<Shaft, Pile> = Map(),
+}
 
 table may_move(from: Spot, to: Spot, stage: Stage) -> Bool {
   _                     | _              | :packing or :closed => false
@@ -64,6 +71,11 @@ table may_move(from: Spot, to: Spot, stage: Stage) -> Bool {
 }
 
 fn Notebook.pile(self, spot: Spot) -> edit Pile { @piles[Int(spot)] }
+
+fn Notebook.hanging(self, shaft: Shaft) -> Pile {
+  (rigged, left) = (@pile(shaft.rigged), @pile(shaft.left))
+  Pile { hardware: rigged.hardware + left.hardware, ropes: rigged.ropes + left.ropes }
+}
 
 fn Notebook.labels(self) -> List<PieceId> {
   labels = @piles.flat_map(pile => pile.ropes.map(strand => strand.label))
@@ -100,7 +112,7 @@ fn Notebook.tip(edit self, from: Spot, to: Spot) {
   @pile(to).ropes.extend(pile.ropes)
 }
 
-// This and the three below return false if the move makes no sense.
+// This and the four below return false if the move makes no sense.
 fn Notebook.write(edit self, move: Move) -> Bool {
   match move {
     :item(kind, from, to) => {
@@ -115,6 +127,7 @@ fn Notebook.write(edit self, move: Move) -> Bool {
       if not may_move(from, to, @stage) { return false }
       @put(to, strand)
     }
+    :as_before(shaft) => return @rig_as_before(shaft)
     :cut(pick, offcut) => return @cut(@picked(pick) else return false, offcut)
     :undo_cut(pick) => return @undo_cut(@picked(pick)?.rope else return false)
     :rest(shaft, to) => {
@@ -139,6 +152,31 @@ fn Notebook.write(edit self, move: Move) -> Bool {
     :enter(stage) => return @enter(stage)
   }
 
+  true
+}
+
+// She rigs one thing at a time on a fresh page, and tears that out if the bags run short.
+fn Notebook.rig_as_before(edit self, shaft: Shaft) -> Bool {
+  wanted = @last_rigged.get(shaft) else return false
+  if @stage != :going_down or not @hanging(shaft).ropes.is_empty() { return false }
+
+  var page = self
+  for rope in wanted.ropes {
+    alike = page.pile(:bags).ropes
+      .filter(other => (other.colour, other.length) == (rope.colour, rope.length))
+    page.put(shaft.rigged, alike.min_by(it => (it.label.rope, it.label.piece)) else return false)
+  }
+
+  var there = @hanging(shaft).hardware
+  for kind in wanted.hardware {
+    if there.find(kind) is some(at) {
+      _ = there.remove(at)
+    } else if not page.write(:rig_item(kind, shaft)) {
+      return false
+    }
+  }
+
+  self = page
   true
 }
 
@@ -167,7 +205,12 @@ fn Notebook.undo_cut(edit self, rope: Size) -> Bool {
 
 fn Notebook.enter(edit self, stage: Stage) -> Bool {
   match (@stage, stage) {
-    (:packing | :coming_out, :going_down) | (:going_down | :closed, :coming_out) => {}
+    (:packing | :coming_out, :going_down) | (:closed, :coming_out) => {}
+    (:going_down, :coming_out) => {
+      for shaft in Shaft.all {
+        if not @hanging(shaft).ropes.is_empty() { @last_rigged[shaft] = @hanging(shaft) }
+      }
+    }
     (:coming_out, :closed) if Shaft.all.all(shaft => @pile(shaft.rigged) == Pile {}) => {}
     (:closed, :packing) => {
       @piles[Int(Spot.lost)] = Pile {}
@@ -197,6 +240,7 @@ fn Notebook.step_for(self, move: Move) -> Step? {
     :item(kind, from, to) => :move_item(kind, from.place, to.place)
     :rig_item(kind, shaft) => :move_item(kind, :bags, shaft.rigged.place)
     :rope(pick, to) => :move_line(try @picked(pick), to.place)
+    :as_before(shaft) => :rig_as_before(Int(shaft))
     :cut(pick, offcut) => :cut(try @picked(pick), offcut)
     :undo_cut(pick) => :undo_cut((try @picked(pick)).rope)
     :rest(shaft, to) => :move_rest(Int(shaft), to.place)
@@ -293,4 +337,22 @@ test "a trip agrees with a paper notebook, day after day" (first: Day, second: D
     play(edit trip, edit notebook, [:enter(:closed)] + day.closed)
     play(edit trip, edit notebook, [:enter(:packing)] + day.packing)
   }
+}
+
+// Random days would seldom rope a pitch, strip it, and then rig it as before.
+test "so does a pitch that's rigged as before, whatever has become of its gear" (
+  ropes: List<Few>,
+  hardware: List<Kind>,
+  since: List<Move>,
+  put_on_first: List<Kind>,
+  packed: (Kind, Few),
+) {
+  var (trip, notebook) = at_third_pitch()
+  var moves: List<Move> = [:cut(0, 40.0), :cut(3, 20.0), :rope(0, :middle)]
+  moves.extend(ropes.map(pick => Move.rope(pick, :middle)))
+  moves.extend(hardware.map(kind => Move.rig_item(kind, :middle)))
+  moves.extend([:enter(:coming_out), :rest(:middle, :bags), :enter(:closed), :enter(:packing)])
+  moves.extend([:pack_hardware(packed.0, packed.1), :enter(:going_down)])
+  moves.extend(put_on_first.map(kind => Move.rig_item(kind, :middle)))
+  play(edit trip, edit notebook, moves + since + [:as_before(:middle), :as_before(:middle)])
 }

@@ -146,7 +146,7 @@ pub proof fn the_rest_is_just_what_is_uncounted_there(trip: Trip, pitch: Size, t
 pub proof fn the_other_steps_move_nothing(trip: Trip, step: Step) {
   require step is not :pack_rope(_, _) | :unpack_rope(_) | :pack_hardware(_, _) | :change_cave
   require step is not :move_item(_, _, _) | :move_line(_, _) | :move_rest(_, _)
-  require step is not :cut(_, _) | :undo_cut(_) | :next_day
+  require step is not :rig_as_before(_) | :cut(_, _) | :undo_cut(_) | :next_day
   claim trip.after(step).gear == trip.gear
 }
 

@@ -1,7 +1,7 @@
 // What a pitch took to rig. It's only a reminder, so it's kept apart from the gear and its totals.
-import ./gear { Gear, Kind }
+import ./gear { Gear, Kind, PieceId }
 import ./length { Length }
-import ./rope { Colour }
+import ./rope { Colour, Piece, Rope }
 
 pub data Strand { colour: Colour, length: Length }
 pub data Rigging { ropes: List<Strand>, anchors: Size, slings: Size, carabiners: Size }
@@ -14,6 +14,10 @@ pub fn Rigging.count(self, kind: Kind) -> Size {
   }
 }
 
+pub fn Rigging.is_empty(self) -> Bool {
+  @ropes.is_empty() and @anchors == 0 and @slings == 0 and @carabiners == 0
+}
+
 // What's on a pitch now, or none if that doesn't include a rope.
 pub fn on_pitch(gear: Gear, pitch: Size) -> Rigging? {
   lines = gear.lines_on(pitch)
@@ -24,5 +28,61 @@ pub fn on_pitch(gear: Gear, pitch: Size) -> Rigging? {
     anchors: gear.count_on(:anchor, pitch),
     slings: gear.count_on(:sling, pitch),
     carabiners: gear.count_on(:carabiner, pitch),
+  }
+}
+
+// What the bags would need as well, to rig a pitch with no rope like this again.
+pub fn Rigging.lacking(self, gear: Gear, pitch: Size) -> Rigging {
+  var ropes = List<Strand>()
+  for at, strand in @ropes {
+    // A rope that's named twice takes two.
+    if @ropes[..at].count(other => other == strand) >= strand.count_in_bags(gear) {
+      ropes.push(strand)
+    }
+  }
+
+  Rigging {
+    ropes,
+    anchors: @hardware_lacking(:anchor, gear, pitch),
+    slings: @hardware_lacking(:sling, gear, pitch),
+    carabiners: @hardware_lacking(:carabiner, gear, pitch),
+  }
+}
+
+fn Rigging.hardware_lacking(self, kind: Kind, gear: Gear, pitch: Size) -> Size {
+  max(@count(kind) - gear.count_on(kind, pitch) - gear.count(kind, :bags), 0)
+}
+
+fn Strand.count_in_bags(self, gear: Gear) -> Int {
+  gear.ropes.sum(rope => rope.pieces.count(piece => @is_bagged_as(rope, piece)))
+}
+
+fn Strand.find_in_bags(self, gear: Gear) -> PieceId? {
+  for rope_at, rope in gear.ropes {
+    for piece_at, piece in rope.pieces {
+      if @is_bagged_as(rope, piece) { return PieceId { rope: rope_at, piece: piece_at } }
+    }
+  }
+
+  none
+}
+
+fn Strand.is_bagged_as(self, rope: Rope, piece: Piece) -> Bool {
+  piece.place == :bags and rope.colour == @colour and piece.length == @length
+}
+
+// Rigs each of the ropes, and makes each kind of hardware up to its number.
+pub fn put_back(edit gear: Gear, pitch: Size, rigging: Rigging) {
+  require rigging.lacking(gear, pitch).is_empty()
+
+  for strand in rigging.ropes {
+    id = strand.find_in_bags(gear) else panic("no rope is lacking")
+    gear.ropes[id.rope].move(id.piece, :rigged(pitch))
+  }
+
+  for kind in Kind.all {
+    for _ in gear.count_on(kind, pitch)..rigging.count(kind) {
+      gear.move_item(kind, :bags, :rigged(pitch))
+    }
   }
 }

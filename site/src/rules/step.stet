@@ -23,6 +23,7 @@ pub type Step =
   // Underground
   | move_item(kind: Kind, from: Place, to: Place)
   | move_line(id: PieceId, to: Place)
+  | rig_as_before(pitch: Size)
   | cut(id: PieceId, offcut: Length)
   | undo_cut(rope: Size)
   | add_pitch

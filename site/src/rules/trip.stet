@@ -63,6 +63,12 @@ pub fn Trip.last_rigging(self, pitch: Size) -> Rigging? {
   if pitch < @riggings.size { @riggings[pitch] } else { none }
 }
 
+// What to bring for a pitch, which is said only while it has no rope.
+pub fn Trip.reminder(self, pitch: Size) -> Rigging? {
+  rigging = try @last_rigging(pitch)
+  if @gear.lines_on(pitch).is_empty() { rigging } else { none }
+}
+
 // The way out takes the pitches in reverse, so this is the deepest that still has to be counted.
 pub fn Trip.next_to_count(self) -> Size? {
   claim if result is some(pitch) {
@@ -112,6 +118,10 @@ pub fn Trip.allows(self, step: Step) -> Bool {
     :set_allowance(_) => true
     :move_item(kind, from, to) => @gear.count(kind, from) > 0 and @allows_move(from, to)
     :move_line(id, to) => @gear.line(id) is some(line) and @allows_move(line.place, to)
+    :rig_as_before(pitch) => @stage == :going_down
+      and pitch < @pitches.size
+      and @reminder(pitch) is some(rigging)
+      and rigging.lacking(@gear, pitch).is_empty()
     :cut(id, offcut) => @is_underground()
       and @gear.ropes.get(id.rope) is some(rope)
       and rope.can_cut(id.piece, offcut)
@@ -166,6 +176,8 @@ pub fn Trip.apply(edit self, step: Step) -> Bool {
     :go_down => @stage = :going_down
     :move_item(kind, from, to) => @gear.move_item(kind, from, to)
     :move_line(id, to) => @gear.ropes[id.rope].move(id.piece, to)
+    :rig_as_before(pitch) =>
+      rigging.put_back(edit @gear, pitch, @last_rigging(pitch) else panic("it has a reminder"))
     :cut(id, offcut) => @gear.ropes[id.rope].cut(id.piece, offcut)
     :undo_cut(rope) => @gear.ropes[rope].undo_cut()
     :add_pitch => @add_pitch()

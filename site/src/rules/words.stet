@@ -3,6 +3,7 @@ import ./gear { Kind }
 import ./length { in_metres }
 import ./place { Place }
 import ./reach
+import ./rigging { Rigging }
 import ./step { Pitch, Step }
 import ./trip { Trip }
 
@@ -34,6 +35,7 @@ pub fn caption(trip: Trip, step: Step) -> Text {
     :go_down => "Went underground"
     :move_item(kind, _, to) => "+1 {kind.one} {whereabouts(to)}"
     :move_line(id, to) => "{ropes[id.rope].colour.label} rope {whereabouts(to)}"
+    :rig_as_before(pitch) => "{pitch_number(pitch)} rigged as before"
     :cut(id, offcut) => "{in_metres(offcut)} cut off the {ropes[id.rope].colour.name}"
     :undo_cut(rope) => "{ropes[rope].colour.label} rope's cut undone"
     :add_pitch => "{pitch_number(trip.pitches.size)} begun"
@@ -62,13 +64,13 @@ pub fn hardware(count: fn(Kind) -> Size) -> List<Text> {
   Kind.all.filter(kind => count(kind) > 0).map(kind => count(kind).with_noun(kind.one, kind.many))
 }
 
-// What to bring for a pitch, which is said only while it has no rope.
 pub fn reminder(trip: Trip, pitch: Size) -> Text? {
-  rigging = try trip.last_rigging(pitch)
-  if not trip.gear.lines_on(pitch).is_empty() { return none }
+  "Last rigged with {listed(try trip.reminder(pitch))}"
+}
 
+fn listed(rigging: Rigging) -> Text {
   ropes = rigging.ropes.map(rope => "{rope.colour.label} {in_metres(rope.length)}")
-  "Last rigged with {(ropes + hardware(kind => rigging.count(kind))).join(", ")}"
+  (ropes + hardware(kind => rigging.count(kind))).join(", ")
 }
 
 // It says "may", since a pitch's depth is often a guess.
