@@ -68,6 +68,12 @@ pub fn reminder(trip: Trip, pitch: Size) -> Text? {
   "Last rigged with {listed(try trip.reminder(pitch))}"
 }
 
+// Why a pitch with a reminder can't be rigged as before.
+pub fn shortage(trip: Trip, pitch: Size) -> Text? {
+  lacking = (try trip.reminder(pitch)).lacking(trip.gear, pitch)
+  if lacking.is_empty() { none } else { "Bags lack {listed(lacking)}" }
+}
+
 fn listed(rigging: Rigging) -> Text {
   ropes = rigging.ropes.map(rope => "{rope.colour.label} {in_metres(rope.length)}")
   (ropes + hardware(kind => rigging.count(kind))).join(", ")

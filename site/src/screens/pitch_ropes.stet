@@ -2,6 +2,7 @@
 import icons { Icon }
 import ../parts/buttons { Button, StepButton }
 import ../parts/cut_sheet { CutSheet }
+import ../parts/hold { HoldStep }
 import ../parts/rope_button { RopeButton }
 import ../parts/rope_tag { RopeTag }
 import ../parts/sheet { Sheet }
@@ -28,11 +29,25 @@ pub view PitchRopes(pitch: Size) {
       </div>
     }
     if @lines.is_empty() {
-      <Button on.tap={@is_picking = true}><Icon name={icons.plus}/>"Pick a rope"</Button>
+      <div class="across ways-to-rig">
+        <Button on.tap={@is_picking = true}><Icon name={icons.plus}/>"Pick a rope"</Button>
+        if session.trip.reminder(pitch) is not none { <RigAsBefore pitch={pitch}/> }
+      </div>
     }
   </div>
   if @is_picking {
     <RopePicker pitch={pitch} on.close={@is_picking = false}/>
+  }
+}
+
+view RigAsBefore(pitch: Size) {
+  if words.shortage(session.trip, pitch) is some(shortage) {
+    <button type="button" class="two-lines" disabled>
+      <span>"Rig as before"</span>
+      <small class="alarm">{shortage}</small>
+    </button>
+  } else {
+    <HoldStep label="Rig as before" step={:rig_as_before(pitch)} is_primary={true}/>
   }
 }
 

@@ -1,6 +1,8 @@
 import test_tabs { BoundingBox, BrowserTab, css, wait }
+import ../cases { day_one, played }
 import ../drawn { HungRope, Rigged, open_trip }
 import ../rules/sample
+import ../rules/step { Step }
 import ../rules/trip { Trip }
 import ../thumbs { describe, hold, open_coming_out, tap }
 
@@ -60,6 +62,18 @@ test "the smallest phone shows a note, a rope and the counts at once" {
   describe(tab, "The Spout", note: "Rub point at the lip")
   expect_counts_in_sight(tab, 568.0)
   expect shows_whole(tab, ".note, .rope-row", ".details")
+}
+
+test "it shows a reminder, both ways to rig a rope and the counts at once, even if rope is lacking" {
+  set_time_limit(2m)
+  packing: List<Step> = each([], [:unpack_rope(2), :pack_hardware(:anchor, 2)])
+  tab = open_trip(played(day_one(), [:next_day] + packing + [:go_down, :visit(1)]))
+  tab.resize(320, 568)
+  expect_counts_in_sight(tab, 568.0)
+  expect tab.count(css(".reminder, .ways-to-rig button")) == 3
+  expect shows_whole(tab, ".reminder, .ways-to-rig button", ".details")
+  expect tab.bounding_boxes(css(".ways-to-rig button")).all(box => box.height >= 48.0)
+  expect not tab.overflows_horizontally(css("html, .details, .ways-to-rig button"))
 }
 
 test "going down or coming out, a long note and many ropes scroll, and the counts stay put" {
