@@ -5,6 +5,7 @@ import ../rules/step { Pitch }
 import ../rules/trip { Trip }
 import ../rules/words
 import ./rope_tag { RopeTag }
+import ./unbroken { Unbroken }
 
 // `beside` draws anything else that belongs in a pitch's row.
 pub view Topo(trip: Trip, beside: view(Size) = view(_) {}) {
@@ -20,7 +21,7 @@ pub view Topo(trip: Trip, beside: view(Size) = view(_) {}) {
           has_hardware={not hardware.is_empty()}
         />
         <div class="hanging">
-          <h3>{words.pitch_title(pitch, details)}</h3>
+          <h3><Unbroken text={words.pitch_title(pitch, details)}/></h3>
           for line in lines {
             <p><RopeTag colour={line.colour}>{line.name()}</RopeTag></p>
           }
@@ -29,9 +30,13 @@ pub view Topo(trip: Trip, beside: view(Size) = view(_) {}) {
               if hardware.is_empty() { "Nothing hanging" } else { "No rope" }
             </p>
           }
-          if words.warning(trip, pitch) is some(warning) { <p class="alarm">{warning}</p> }
+          if words.warning(trip, pitch) is some(warning) {
+            <p class="alarm"><Unbroken text={warning}/></p>
+          }
           if not hardware.is_empty() { <p>{hardware.join(", ")}</p> }
-          if words.reminder(trip, pitch) is some(reminder) { <p class="hint">{reminder}</p> }
+          if words.reminder(trip, pitch) is some(reminder) {
+            <p class="hint"><Unbroken text={reminder}/></p>
+          }
           if not details.note.is_empty() { <p class="note">{details.note}</p> }
         </div>
         beside(pitch)

@@ -3,6 +3,7 @@ import icons { Icon }
 import ../parts/buttons { Button }
 import ../parts/keypad { KeypadSheet }
 import ../parts/sheet { Sheet }
+import ../parts/unbroken { Unbroken }
 import ../rules/entry
 import ../rules/length { in_metres }
 import ../rules/step { Pitch, Step }
@@ -51,7 +52,7 @@ pub view PitchNotes(pitch: Size) {
 
   // The note is last, so that a long one can't push these out of sight.
   if session.trip.stage == :going_down and words.reminder(session.trip, pitch) is some(reminder) {
-    <p class="hint reminder">{reminder}</p>
+    <p class="hint reminder"><Unbroken text={reminder}/></p>
   }
   if words.warning(session.trip, pitch) is some(warning) { <p class="alarm">{warning}</p> }
   if not note.is_empty() { <p class="note">{note}</p> }

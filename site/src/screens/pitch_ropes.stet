@@ -6,6 +6,7 @@ import ../parts/hold { HoldStep }
 import ../parts/rope_button { RopeButton }
 import ../parts/rope_tag { RopeTag }
 import ../parts/sheet { Sheet }
+import ../parts/unbroken { Unbroken }
 import ../rules/gear { Line }
 import ../rules/length { in_metres }
 import ../rules/reach { reach_on }
@@ -44,7 +45,7 @@ view RigAsBefore(pitch: Size) {
   if words.shortage(session.trip, pitch) is some(shortage) {
     <button type="button" class="two-lines" disabled>
       <span>"Rig as before"</span>
-      <small class="alarm">{shortage}</small>
+      <small class="alarm"><Unbroken text={shortage}/></small>
     </button>
   } else {
     <HoldStep label="Rig as before" step={:rig_as_before(pitch)} is_primary={true}/>
