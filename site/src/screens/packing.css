@@ -36,22 +36,23 @@
 .pinned > :global(button) { scroll-margin-bottom: -5rem; }
 .pinned > :global(button.primary) { flex-grow: 1.6; }
 
-/* This rides on the bar until the list has ended, and then goes behind the next section. */
+/* This rides on the bar until the list has ended, and then goes behind the next section.
+   It's no wider than the sketch, so it covers none of the list's words. */
 .more-below {
   position: sticky;
   bottom: var(--pinned);
   display: flex;
   align-items: center;
-  align-self: end;
-  gap: 0.25rem;
+  align-self: start;
+  gap: 0.125rem;
   height: 1.5rem;
   margin-bottom: -2.5rem;
-  padding-inline: 0.625rem;
+  padding-inline: 0.25rem;
   border: 1px solid var(--dim);
   border-bottom: 0;
   border-radius: 0.5rem 0.5rem 0 0;
   background: var(--rock);
-  font-size: 0.875rem;
+  font-size: min(3.5vw, 0.875rem);
   font-weight: 700;
   pointer-events: none;
 }

@@ -1,4 +1,6 @@
 import test_tabs { css, open_tab, wait }
+import ../cases { day_one }
+import ../drawn { open_trip }
 import ../thumbs { drop, hold, key_in, ledger_rows, numerals, open_closed, ropes_here, tap }
 
 with test_tabs
@@ -127,6 +129,15 @@ test "on day 2, the list of what's in the cave shows above the button, and says 
   wait(1s)
   expect not tab.bounding_box(css(".topo")).overlaps(tab.bounding_box(css(".pinned")))
   expect tab.bounding_box(css(".more-below")).y == tab.bounding_box(css(".another-cave")).y
+}
+
+test "More below lies over none of the words beside the sketch" {
+  tab = open_trip(day_one().after(:next_day))
+  for (width, height) in [(390, 780), (320, 568), (360, 700), (600, 900)] {
+    tab.resize(width, height)
+    sign = tab.bounding_box(css(".more-below"))
+    expect tab.bounding_boxes(css(".hanging")).all(words => sign.x + sign.width <= words.x)
+  }
 }
 
 test "on the narrowest phone, no word of the allowance's label is broken" {
