@@ -2,6 +2,7 @@
 import icons { Icon }
 import ../parts/buttons { Button }
 import ../parts/closed_day { DayAsText, DayDetails, Headline }
+import ../parts/more_below { MoreBelow }
 import ../parts/sheet { Sheet }
 import ../rules/report
 import ../rules/trip { Trip }
@@ -47,7 +48,7 @@ view DaySheet(day: Trip, on.close) {
   <Sheet title={words.day_title(day)} on.close={on.close()}>
     <Headline trip={day}/>
     <div class="sections"><DayDetails trip={day}/></div>
-    <DayAsText trip={day}/>
+    <MoreBelow><DayAsText trip={day}/></MoreBelow>
     <div class="across foot">
       <Button class="primary" on.tap={on.close()}>"Back to the logbook"</Button>
     </div>

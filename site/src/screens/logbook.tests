@@ -1,4 +1,4 @@
-import test_tabs { BrowserTab, css, open_tab }
+import test_tabs { BrowserTab, css, open_tab, wait }
 import ../cases { closed_on_day_three, continued, day_one, day_one_text, day_three_text }
 import ../drawn { open_tally }
 import ../rules/gear { PieceId }
@@ -121,4 +121,18 @@ test "a long logbook fits the smallest phone, and its total takes in every day" 
   expect_fits(tab, "Close")
   tap(tab, "Cold Kettle Pot, day 1")
   expect_fits(tab, "Back to the logbook")
+}
+
+test "on the smallest phone, a day says that it goes on below its sketch, until its end" {
+  tab = open_tally(Tally(day_one()))
+  tab.resize(320, 568)
+  for button in ["Logbook", "Cold Kettle Pot, day 1"] { tap(tab, button) }
+  wait(1s)
+  sign = css("dialog .more-below")
+  (shown, sketch) = (tab.bounding_box(sign), tab.bounding_box(css("dialog .topo")))
+  expect tab.texts(sign) == ["More below"] and shown.y >= sketch.y + sketch.height
+  expect shown.y + shown.height == tab.bounding_box(css("dialog dialog .foot")).y
+  tab.scroll_by(css("dialog .headline"), 0.0, 2000.0)
+  wait(1s)
+  expect tab.bounding_box(sign).y == tab.bounding_box(css("dialog .last-part")).y
 }

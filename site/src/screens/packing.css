@@ -20,7 +20,7 @@
 .colours :global(button) { min-height: 2.75rem; padding: 0; font-size: 0.9375rem; }
 .colours :global([aria-pressed="true"]) { border: 3px solid currentColor; }
 
-.screen { --pinned: calc(var(--thumb) + 1rem + 1px); }
+.screen { --pinned: calc(var(--thumb) + 1rem + 1px); --part-gap: 1rem; --ground: #000; }
 
 /* This is a bar of its own, so that it isn't taken for part of whatever passes beneath it. */
 .pinned {
@@ -36,25 +36,5 @@
 .pinned > :global(button) { scroll-margin-bottom: -5rem; }
 .pinned > :global(button.primary) { flex-grow: 1.6; }
 
-/* This rides on the bar until the list has ended, and then goes behind the next section.
-   It's no wider than the sketch, so it covers none of the list's words. */
-.more-below {
-  position: sticky;
-  bottom: var(--pinned);
-  display: flex;
-  align-items: center;
-  align-self: start;
-  gap: 0.125rem;
-  height: 1.5rem;
-  margin-bottom: -2.5rem;
-  padding-inline: 0.25rem;
-  border: 1px solid var(--dim);
-  border-bottom: 0;
-  border-radius: 0.5rem 0.5rem 0 0;
-  background: var(--rock);
-  font-size: min(3.5vw, 0.875rem);
-  font-weight: 700;
-  pointer-events: none;
-}
-
-.another-cave { position: relative; background: #000; }
+/* This is no wider than the sketch, so it covers none of the words beside that. */
+.screen > :global(.more-below) { align-self: start; font-size: min(3.5vw, 0.875rem); }

@@ -5,6 +5,7 @@ import ../parts/buttons { Button }
 import ../parts/deepest { DeepestDrop }
 import ../parts/hold { HoldStep }
 import ../parts/keypad { KeypadSheet }
+import ../parts/more_below { MoreBelow }
 import ../parts/rope_tag { RopeTag }
 import ../parts/topo { Topo }
 import ../rules/entry
@@ -50,11 +51,10 @@ view AlreadyRigged() {
     <h2 class="caption">"Already in the cave"</h2>
     <Topo trip={session.trip}/>
   </section>
-  <p class="more-below" aria-hidden="true">"More below"<Icon name={icons.chevron_down}/></p>
-  <section class="group another-cave">
+  <MoreBelow>
     <HoldStep label="Start another cave" step={:change_cave}/>
     <p class="hint">"That keeps the bags, and forgets these pitches and what's hanging on them."</p>
-  </section>
+  </MoreBelow>
 }
 
 view Ropes() {

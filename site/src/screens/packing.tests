@@ -128,7 +128,7 @@ test "on day 2, the list of what's in the cave shows above the button, and says 
   tab.scroll_by(css(".deepest"), 0.0, 2000.0)
   wait(1s)
   expect not tab.bounding_box(css(".topo")).overlaps(tab.bounding_box(css(".pinned")))
-  expect tab.bounding_box(css(".more-below")).y == tab.bounding_box(css(".another-cave")).y
+  expect tab.bounding_box(css(".more-below")).y == tab.bounding_box(css(".last-part")).y
 }
 
 test "More below lies over none of the words beside the sketch" {
