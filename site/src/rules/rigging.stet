@@ -1,7 +1,9 @@
 // What a pitch took to rig. It's only a reminder, so it's kept apart from the gear and its totals.
 import ./gear { Gear, Kind, PieceId }
 import ./length { Length }
+import ./place { Place }
 import ./rope { Colour, Piece, Rope }
+import ./stocktake { Thing, piece_of, ropes_at, times_named }
 
 pub data Strand { colour: Colour, length: Length }
 pub data Rigging { ropes: List<Strand>, anchors: Size, slings: Size, carabiners: Size }
@@ -33,12 +35,35 @@ pub fn on_pitch(gear: Gear, pitch: Size) -> Rigging? {
 
 // What the bags would need as well, to rig a pitch with no rope like this again.
 pub fn Rigging.lacking(self, gear: Gear, pitch: Size) -> Rigging {
+  claim every thing: Thing {
+    times_named(result.ropes, thing)
+      == max(times_named(@ropes, thing) - ropes_at(gear.ropes, thing, :bags), 0)
+  }
+
+  claim every kind: Kind {
+    result.count(kind)
+      == max(@count(kind) - gear.count_on(kind, pitch) - gear.count(kind, :bags), 0)
+  }
+
+  claim result.ropes.is_empty() == every thing: Thing {
+    times_named(@ropes, thing) <= ropes_at(gear.ropes, thing, :bags)
+  }
+
   var ropes = List<Strand>()
   for at, strand in @ropes {
+    invariant every thing: Thing {
+      times_named(ropes, thing)
+        == max(times_named(@ropes[..at], thing) - ropes_at(gear.ropes, thing, :bags), 0)
+    }
+
     // A rope that's named twice takes two.
     if @ropes[..at].count(other => other == strand) >= strand.count_in_bags(gear) {
       ropes.push(strand)
     }
+  }
+
+  prove if ropes.first() is some(first) {
+    times_named(ropes, :rope(first.colour, first.length)) > 0
   }
 
   Rigging {
@@ -57,7 +82,13 @@ fn Strand.count_in_bags(self, gear: Gear) -> Int {
   gear.ropes.sum(rope => rope.pieces.count(piece => @is_bagged_as(rope, piece)))
 }
 
-fn Strand.find_in_bags(self, gear: Gear) -> PieceId? {
+pub fn Strand.find_in_bags(self, gear: Gear) -> PieceId? {
+  claim (result is none) == (ropes_at(gear.ropes, :rope(@colour, @length), :bags) == 0)
+  claim if result is some(id) {
+    piece_of(gear, id) is some(piece)
+      and (gear.ropes[id.rope].colour, piece.length, piece.place) == (@colour, @length, Place.bags)
+  }
+
   for rope_at, rope in gear.ropes {
     for piece_at, piece in rope.pieces {
       if @is_bagged_as(rope, piece) { return PieceId { rope: rope_at, piece: piece_at } }
@@ -69,20 +100,4 @@ fn Strand.find_in_bags(self, gear: Gear) -> PieceId? {
 
 fn Strand.is_bagged_as(self, rope: Rope, piece: Piece) -> Bool {
   piece.place == :bags and rope.colour == @colour and piece.length == @length
-}
-
-// Rigs each of the ropes, and makes each kind of hardware up to its number.
-pub fn put_back(edit gear: Gear, pitch: Size, rigging: Rigging) {
-  require rigging.lacking(gear, pitch).is_empty()
-
-  for strand in rigging.ropes {
-    id = strand.find_in_bags(gear) else panic("no rope is lacking")
-    gear.ropes[id.rope].move(id.piece, :rigged(pitch))
-  }
-
-  for kind in Kind.all {
-    for _ in gear.count_on(kind, pitch)..rigging.count(kind) {
-      gear.move_item(kind, :bags, :rigged(pitch))
-    }
-  }
 }

@@ -3,6 +3,7 @@
 import ./gear { Gear, Item, Kind, Line, PieceId }
 import ./length { Allowance, Length }
 import ./place { Place }
+import ./rigging { Strand }
 import ./rope { Colour, Piece, Rope }
 
 // All that a team can tell about a thing by looking at it.
@@ -73,6 +74,10 @@ pub spec fn is_real(gear: Gear, line: Line) -> Bool {
 }
 
 pub spec fn times_listed(lines: [Line], id: PieceId) -> Int { lines.count(line => line.id == id) }
+
+pub spec fn times_named(strands: [Strand], thing: Thing) -> Int {
+  strands.count(strand => thing == :rope(strand.colour, strand.length))
+}
 
 pub spec fn is_empty(gear: Gear, place: Place) -> Bool {
   (every item in gear.items { item.place != place }) and every rope in gear.ropes {

@@ -5,6 +5,7 @@ import ./gear { Gear, Kind, PieceId }
 import ./length { Allowance, Metres }
 import ./place { Place }
 import ./reach
+import ./rerig
 import ./rigging { Rigging }
 import ./rope { Rope }
 import ./step { Pitch, Step }
@@ -177,7 +178,7 @@ pub fn Trip.apply(edit self, step: Step) -> Bool {
     :move_item(kind, from, to) => @gear.move_item(kind, from, to)
     :move_line(id, to) => @gear.ropes[id.rope].move(id.piece, to)
     :rig_as_before(pitch) =>
-      rigging.put_back(edit @gear, pitch, @last_rigging(pitch) else panic("it has a reminder"))
+      rerig.put_back(edit @gear, pitch, @last_rigging(pitch) else panic("it has a reminder"))
     :cut(id, offcut) => @gear.ropes[id.rope].cut(id.piece, offcut)
     :undo_cut(rope) => @gear.ropes[rope].undo_cut()
     :add_pitch => @add_pitch()
