@@ -8,6 +8,7 @@ import ./buttons { Button, StepButton }
 import ./cut_sheet { CutSheet }
 import ./rope_tag { RopeTag }
 import ./sheet { Sheet }
+import ./unbroken { Unbroken }
 
 // A piece of rope, which opens a sheet of all that can be done with it.
 pub view RopeButton(line: Line, detail: Str = "") {
@@ -15,7 +16,7 @@ pub view RopeButton(line: Line, detail: Str = "") {
   var is_cutting = false
 
   <Button class="rope" aria-label={line.name()} on.tap={@is_choosing = true}>
-    <RopeTag colour={line.colour}>{line.name()}</RopeTag>
+    <RopeTag colour={line.colour}><Unbroken text={line.name()}/></RopeTag>
     if detail.is_empty() { <Icon name={icons.ellipsis}/> } else { <small>{detail}</small> }
   </Button>
   if @is_choosing {

@@ -1,5 +1,5 @@
 import test_tabs { css }
-import ../cases { day_one, day_one_text }
+import ../cases { day_one, day_one_text, played }
 import ../drawn { open_trip }
 import ../rules/step { Pitch }
 import ../thumbs { tap }
@@ -16,6 +16,12 @@ test "beside the sketch, a length stays with its unit, and the text is as it was
 
   tap(tab, "Copy as text")
   expect tab.copied() == day_one_text
+}
+
+test "so it does on a pitch's rope, on the narrowest phone" with test_tabs {
+  tab = open_trip(played(day_one(), [:next_day, :go_down, :visit(1), :rig_as_before(1)]))
+  tab.resize(320, 568)
+  expect tab.bounding_box(css(".rope .phrase", text: "55 m")).height < 30.0
 }
 
 test "a long name that starts with a number still fits" with test_tabs {
