@@ -1,6 +1,7 @@
 #!/usr/bin/env node
 // Sixty days of 30 pitches, 40 ropes and 300 pieces of hardware, in the built site. It times a tap
-// underground, and hands the logbook to a second phone, with no signal at either end.
+// underground, and hands the logbook to a second phone, with no signal at either end. That phone
+// then rigs a pitch as before, with as much hardware as can be packed.
 import assert from "node:assert/strict";
 import { cleanUp, stopServer, visit } from "./support/chromium.mjs";
 
@@ -28,6 +29,17 @@ function closedDay(day) {
     return { ropes: [ropes[below(40)]], anchors: below(6), slings: below(6), carabiners: below(6) };
   });
   return { cave: "Deep Pot", day, stage: "closed", allowance: 3, gear, pitches, at: 0, riggings };
+}
+
+// A stripped pitch that last took every rope, and the most hardware that the bags can hold.
+function heaviestPitch() {
+  const kinds = ["anchor", "sling", "carabiner"].flatMap((kind) => several(999, () => kind));
+  const gear = {
+    ropes: ropes.map((rope) => ({ ...rope, pieces: [{ length: rope.length, place: "bags" }] })),
+    items: kinds.map((kind) => ({ kind, place: "bags" })),
+  };
+  const riggings = [{ ropes, anchors: 999, slings: 999, carabiners: 999 }];
+  return { ...closedDay(days + 1), stage: "going_down", gear, riggings };
 }
 
 // These four run in the page. This one saves a trip as another tab would, and keeps the logbook.
@@ -133,6 +145,17 @@ try {
     console.log(`A tap took ${firstTap.toFixed(1)} ms on day 2, and ${lastTap.toFixed(1)} ms now.`);
     assert.ok(lastTap < firstTap + 16, "a tap takes a whole frame longer");
     await page.shows(".unsaved");
+
+    await page.run(saveTrip, heaviestPitch());
+    await page.shows(".tally b", "0", "0", "0");
+    await page.press("Rig as before");
+    const start = Date.now();
+    await page.press("Yes");
+    await page.shows(".tally b", "999", "999", "999");
+    console.log(`Rigging 40 ropes and 2,997 pieces as before took ${Date.now() - start} ms at most.`);
+    await page.shows("main .drop", "0 m");
+    await page.press("Undo");
+    await page.shows(".tally b", "0", "0", "0");
   }, { phone: "second" });
 } finally {
   cleanUp();
