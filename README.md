@@ -148,6 +148,12 @@ can't change them too.
 - **A pitch remembers what was on it** when a team headed out with rope on it, and only that or
   starting another cave changes what it remembers. It has a reminder just while it remembers
   something and has no rope (remembering.stet).
+- **Rigging as before puts back just what the pitch remembers.** It's accepted just when you're
+  going down, the pitch has a reminder, and the bags hold all of that which isn't on the pitch
+  already. It moves just that much from the bags to that pitch, touches nothing that wasn't in the
+  bags, leaves you where you are, and changes no day in the logbook (as_before.stet). A pitch that
+  can't be rigged so for want of gear has a reason to show. Its wording is only tested, and so is
+  that one Undo takes back the hold, and that no stray tap does it.
 
 **The proofs stop** at those values and lists. They say nothing of the views and the text that are
 made from them, or of the Undo button, which puts back an earlier tally. Taking a step and working
@@ -166,7 +172,7 @@ the sketch are each compared with the warning of a short rope. site/test/offline
 site in Chromium, restarts that with a stalled signal and then with none, kills it three seconds
 after a change, and finishes the trip. A real loss of power hasn't been tried.
 site/test/expedition.mjs saves the sixty large days, times a tap, and hands them to a second browser
-with no signal.
+with no signal, which then rigs a pitch as before with 40 ropes and 999 of each kind of hardware.
 
 ## Where the brief was silent
 
@@ -190,6 +196,7 @@ with no signal.
 - *Rig as before* never rigs part of a reminder, since "P2 rigged as before" would then be untrue.
   It doesn't cut a longer rope to length, or take gear that's on another pitch or written off. A
   rope that's named twice takes two. Hardware that's marked as staying counts as on the pitch.
+- Underground, Redo takes just a tap, even if what it puts back was held, as *Rig as before* is.
 - A day that was reopened and closed again with the same summary isn't warned of as lost.
 - The same handover pasted twice is accepted. Two that differ are refused, so that the wrong one
   isn't taken, and so is a whole one that's followed by one cut short.
