@@ -93,8 +93,12 @@ that logbook, a tap underground takes 5 or 6 ms on a desktop, against 5 ms with 
 
 ## The rules that it keeps
 
-These are **proved** of the code in site/src/rules, for every trip and every step. Each has claims
-that read the gear for themselves or by stocktake.stet, so a slip in the code's own way of counting
+These are **proved** of the code in site/src/rules, for every trip and every step. A step is one
+change to the tally, such as rigging an anchor or closing the trip. **Undo, Redo and Take over
+aren't steps.** They replace the whole tally, so they can change the gear, the pitches and the
+logbook in ways that no step can.
+
+The claims count the gear for themselves (stocktake.stet), so a slip in the code's own counting
 can't change them too.
 
 - **It all adds up.** For rope and for each kind of hardware, the figures for the bags, the pitches
@@ -118,8 +122,8 @@ can't change them too.
   further. If none is longer than the knots, it's 0 (reach.stet). The allowance is always the one
   that you last set, on another day or in another cave too (knots.stet).
 - **A pitch is short by just what its ropes lack.** It's short just when it has a depth and some
-  rope, and those ropes, each less its knots, come to less than that depth (reach.stet, trip.stet).
-  The height at which the sketch is told to end them is the floor's just when there's no warning
+  rope, and those ropes, end to end and each less its knots, come to less than that depth
+  (reach.stet, trip.stet). The sketch is told to end them at the floor unless they're short
   (sketch.stet). That it draws them so, and that the list to pick from agrees, is only tested.
 - **A trip can't close with anything uncounted,** and on the way out it can as soon as all is
   counted. Until then, the next pitch to count is the deepest that needs it (closing.stet). Whatever
@@ -138,26 +142,26 @@ can't change them too.
 - **A later day never changes an earlier one in the logbook.** Closing adds just that trip,
   reopening takes out just that one, and no other step changes the logbook, or a trip that's closed
   (keeping.stet). The total written off is the sum of its days' (logbook.stet).
-- **Taking over loses and invents nothing.** Once a handover has been read, the logbook becomes just
-  its days. The next morning has the latest day's cave and pitches, the same gear on each pitch and
-  in the bags, and this phone's allowance. Packing a logbook into text, to save or to send, gives
-  back the same days (keeping.stet). Finding that text in a message, and refusing a damaged one,
-  is only tested.
-- **The days that would be lost are just those that the handover lacks,** where two days are the
-  same if their summaries read the same (handover.stet). What a summary says is only tested.
+- **Taking over brings just what was handed over,** in place of this phone's own logbook and
+  packing. The logbook has just the handover's days. The next morning has the latest day's cave and
+  pitches, the same gear on each pitch and in the bags, and this phone's allowance. A logbook that's
+  turned into text, to save or to send, reads back as the same days (keeping.stet). Finding that
+  text in a message, and refusing a damaged one, is only tested.
+- **The days named as lost are just this phone's closed days that the handover lacks.** Two days are
+  the same if their summaries read the same (handover.stet). What a summary says is only tested.
 - **A pitch remembers what was on it** when a team headed out with rope on it, and only that or
   starting another cave changes what it remembers. It has a reminder just while it remembers
   something and has no rope (remembering.stet).
 - **Rigging as before puts back just what the pitch remembers.** It's accepted just when you're
-  going down, the pitch has a reminder, and the bags hold all of that which isn't on the pitch
-  already. It moves just that much from the bags to that pitch, touches nothing that wasn't in the
-  bags, leaves you where you are, and changes no day in the logbook (as_before.stet). A pitch that
-  can't be rigged so for want of gear has a reason to show. Its wording is only tested, and so is
-  that one Undo takes back the hold, and that no stray tap does it.
+  going down, the pitch has a reminder, and the bags hold all that the pitch still needs. It moves
+  just that from the bags to the pitch, leaves you where you are, and changes no day in the logbook.
+  If the bags lack any of it, there's a reason to show (as_before.stet). That one Undo takes back
+  the hold, and that no stray tap does it, are only tested. After an Undo, one tap on Redo does put
+  it back.
 
 **The proofs stop** at those values and lists. They say nothing of the views and the text that are
-made from them, or of the Undo button, which puts back an earlier tally. Taking a step and working
-out the deepest drop can't panic, unless the day's number overflows. Other calls aren't covered.
+made from them, or of Undo and Redo. Changing a trip by a step, and working out the deepest drop,
+can't crash unless the day's number overflows. That isn't proved of saving, or of anything else.
 
 A saved trip is **checked as it's read**. If a rope's pieces don't add up, or gear is on a pitch
 that doesn't exist, or it's closed with something uncounted, the page says that it couldn't be read.
