@@ -53,3 +53,71 @@ I saw each of these, and don't count them as bugs.
 5. **A saved tally that can't be read is warned of only until the next change.** I cut one short by
    hand. The page showed the sample kit and its warning, which went after one tap. The damaged text
    stays in the browser's storage, but the page offers no way to get it, or its logbook, back.
+
+## 2027-01-08, a second look, at 2bf9675
+
+The code is as it was for the review above, whose bug is still open. I ran the released site in
+desktop Chromium, and looked where that review didn't. No real phone was tried. There are two small
+bugs, and neither loses data or gives a wrong count.
+
+### What I tried
+
+- About 19,000 random presses over 92 closed days, with reloads, against a separate model of the
+  ledger, the drop, the summary's text and the logbook's total. That took in 418 cuts, 77 undone
+  cuts, 218 ropes written off and 219 corrections. Nothing differed. Undo goes back just 300.
+- Tallies saved by three earlier versions, opened in this one. An update that breaks off or stalls,
+  and a host that answers 404 or 503. Plain HTTP, refused storage, and full storage with a sleep and
+  a second tab. A killed browser, with a tap before its last saves were put back.
+- Real saved files through the file chooser: with a byte-order mark, Windows line ends, 5 MB of chat
+  before the handover, emoji, Arabic and the handover's own marks in a note. Also wrong files, and a
+  mended file under the same name.
+- Words still being composed, as by a phone's keyboard. A real keyboard on the keypad, a held Enter,
+  Escape on the lock, presses by the accessibility tree, and bounces on opening or closing a sheet.
+- A pitch at 160 screen sizes from 320 by 568 up, going down and coming out, with a long note and
+  with the notice of a failed save. The numerals and their buttons stayed in sight.
+
+### Bug 1: a screen reader's press can't take any large step, or unlock
+
+**Input.** On a first visit, press *Go underground* by its default action in the accessibility tree,
+which is how a screen reader presses a button. I used `doDefault()` from Chromium's automation API,
+and not a real screen reader.
+
+**Right answer.** It asks "Go underground?", as it does for Enter. parts/hold.stet says "A keyboard
+or a screen reader can't hold it, so they're asked to confirm instead". README.md names only the
+keyboard.
+
+**What it did.** It asked nothing, said "hold it longer", and stayed at the packing. *Next pitch*,
+*Head out* and *Unlock* did the same. The same press works on *Unpack*, *Rig one anchor* and *Lock*,
+so it can lock the screen but can't unlock it. A phone's screen reader may have a gesture that holds,
+which I couldn't try.
+
+### Bug 2: words before a handover can get its file refused
+
+**Input.** Close day 1, and save its handover as a file. Put the line "Hi Zoë, here’s today’s
+handover – it’s wet:" before it, and save that as Windows-1252, as an older Windows editor or mail
+program does. The handover's own bytes are unchanged. On another phone, tap *Take over* and choose
+that file.
+
+**Right answer.** It offers day 1, as it does when the same text is saved as UTF-8. README.md says
+that words before or after a handover do no harm.
+
+**What it did.** It said "That isn't a handover", and changed nothing. It says the same of the
+handover alone, saved again as UTF-16.
+
+### For the owner to decide
+
+I saw each of these, and don't count them as bugs.
+
+1. **A doubled digit that's typed quickly loses one.** In a cut, two taps on 2 that were 0.17 s apart
+   gave "2 m", so the tally had 78 m on the pitch where 58 m hung. That's README.md's rule for a
+   bounce, and the sheet does show the 2, but this slip makes a rope seem longer than it is.
+2. **The lock doesn't outlast the browser.** Lock underground, close the browser and open the page
+   again. It's unlocked, and the first tap rigs an anchor. After a reload it's still locked.
+3. **Nothing says when the page is ready for no signal.** Closed a second after its first opening,
+   it then wouldn't open without one. After three seconds on a fast connection, it would.
+4. **Larger text or a browser's bars can push a pitch's buttons out of sight,** so that she has to
+   scroll. I saw that with 18-pixel text at 320 by 568, with 20-pixel text at 360 by 640, and on a
+   phone turned sideways. README.md's "screen of 320 by 568" is true only of the room that the page
+   gets, and a 360 by 540 window with a long note is too low.
+5. **At the pitch, a note's lines run together.** "Rebelay at -20" and "Deviation at -35" on two
+   lines read "Rebelay at -20 Deviation at -35". The summary's text keeps them apart.
