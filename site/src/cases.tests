@@ -46,6 +46,21 @@ pub fn day_one(note: Str = "Rub at the lip") -> Trip {
   played(sample.trip(), steps)
 }
 
+// P1 keeps Red 80 m and an anchor. P2 had Blue 55 m, 3 anchors and 2 slings, and was stripped.
+pub fn plain_day_one() -> Trip {
+  var steps: List<Step> = [
+    :go_down,
+    :move_line(PieceId { rope: 0, piece: 0 }, :rigged(0)),
+    :move_item(:anchor, :bags, :rigged(0)),
+    :add_pitch,
+    :move_line(PieceId { rope: 1, piece: 0 }, :rigged(1)),
+  ]
+  steps.grow_by(3, :move_item(:anchor, :bags, :rigged(1)))
+  steps.grow_by(2, :move_item(:sling, :bags, :rigged(1)))
+  steps.extend([:head_out, :move_rest(1, :bags), :move_rest(0, :left(0)), :close])
+  played(sample.trip(), steps)
+}
+
 // The page saved this before it had a logbook.
 pub const closed_on_day_three = `{"cave":"Cold Kettle Pot","day":3,"stage":"closed",`
   + `"allowance":3.0,"gear":{"ropes":[{"colour":"red","length":80.0,"pieces":[`

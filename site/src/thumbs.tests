@@ -22,6 +22,14 @@ pub fn hold(tab: BrowserTab, target: Str) {
   tab.pointer_up()
 }
 
+// Touches a point of the window, whatever is there, and makes no pause afterward.
+pub fn touch(tab: BrowserTab, x: F64, y: F64, time: Duration = 40ms) {
+  page = tab.bounding_box(css("html"))
+  tab.finger_down(css("html"), x - page.x, y - page.y)
+  wait(time)
+  tab.finger_up()
+}
+
 pub fn open_underground() -> BrowserTab {
   tab = open_tab("/")
   tab.resize(390, 780)

@@ -1,5 +1,10 @@
-import test_tabs { css, wait }
-import ../thumbs { hold, numerals, open_underground, ropes_here, tap }
+import test_tabs { BrowserTab, css, open_tab, wait }
+import ../cases { continued, plain_day_one }
+import ../drawn { open_tally }
+import ../rules/tally { Tally }
+import ../thumbs {
+  hold, in_bags, news, numerals, open_underground, pitch_shown, ropes_here, tap, touch,
+}
 
 with test_tabs
 
@@ -47,4 +52,40 @@ test "whatever a hold uncovers, and however late the thumb lifts, a bounce there
       expect tab.screen() == before
     }
   }
+}
+
+fn hold_and_bounce(tab: BrowserTab, x: F64, y: F64) {
+  touch(tab, x, y, time: 900ms)
+  wait(90ms)
+  touch(tab, x, y)
+}
+
+fn at_bare_p2() -> Tally {
+  continued(Tally(plain_day_one()), [:next_day, :go_down, :visit(1)])
+}
+
+test "a bounce after Rig as before rigs nothing more, and a tap half a second later does" {
+  (width, height, x, y) = each((320, 568, 211.0, 280.0), (390, 780, 257.0, 370.0))
+  tab = open_tally(at_bare_p2())
+  tab.resize(width, height)
+  hold_and_bounce(tab, x, y)
+  wait(1s)
+  expect (ropes_here(tab), numerals(tab), in_bags(tab)) == (["Blue 55 m"], "3 2 0", "20 6 30")
+  expect news(tab) == "P2 rigged as before" and tab.count(css("dialog")) == 0
+  tap(tab, "Undo")
+  expect ropes_here(tab) == [] and numerals(tab) == "0 0 0"
+
+  hold_and_bounce(tab, x, y)
+  wait(370ms)
+  tab.tap("Rig one carabiner")
+  expect numerals(tab) == "3 2 1"
+}
+
+test "a bounce after Go underground leaves her at the pitch" {
+  tab = open_tab("/")
+  tab.resize(390, 780)
+  hold_and_bounce(tab, 301.0, 744.0)
+  wait(1s)
+  expect tab.texts(css("[aria-selected=true]")) == ["Pitch"]
+  expect (pitch_shown(tab), numerals(tab), ropes_here(tab)) == ("P1", "0 0 0", [])
 }
