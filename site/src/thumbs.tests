@@ -24,8 +24,9 @@ pub fn hold(tab: BrowserTab, target: Str) {
 
 // Touches a point of the window, whatever is there, and makes no pause afterward.
 pub fn touch(tab: BrowserTab, x: F64, y: F64, time: Duration = 40ms) {
-  page = tab.bounding_box(css("html"))
-  tab.finger_down(css("html"), x - page.x, y - page.y)
+  top = css(if tab.count(css("dialog")) > 0 { "dialog" } else { "html" })
+  box = tab.bounding_box(top)
+  tab.finger_down(top, x - box.x, y - box.y)
   wait(time)
   tab.finger_up()
 }

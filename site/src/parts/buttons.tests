@@ -1,6 +1,7 @@
 import test_tabs { BrowserTab, css, open_tab, wait }
 import ../cases { continued, plain_day_one }
 import ../drawn { open_tally }
+import ../held { Held, open_at }
 import ../rules/tally { Tally }
 import ../thumbs {
   hold, in_bags, news, numerals, open_underground, pitch_shown, ropes_here, tap, touch,
@@ -88,4 +89,59 @@ test "a bounce after Go underground leaves her at the pitch" {
   wait(1s)
   expect tab.texts(css("[aria-selected=true]")) == ["Pitch"]
   expect (pitch_shown(tab), numerals(tab), ropes_here(tab)) == ("P1", "0 0 0", [])
+}
+
+type Percent = Int where 5 <= it <= 95
+type Gap = Int where 0 <= it < 200
+
+data Bounce { across: Percent, down: Percent, is_lift_late: Bool, gap_ms: Gap, does_rest: Bool }
+
+fn expect_only_the_hold_counts(held: Held, is_small: Bool, bounce: Bounce) {
+  tab = open_at(held, is_small: is_small)
+  box = tab.bounding_box(held.label)
+  (x, y) = (box.width * F64(bounce.across) / 100.0, box.height * F64(bounce.down) / 100.0)
+  before = tab.screen()
+  tab.finger_down(held.label, x, y)
+  wait(750ms)
+  after = (tab.screen(), tab.stored(:unsent, "trip"))
+  expect after.0 != before
+
+  if bounce.is_lift_late { wait(1s) }
+  tab.finger_up()
+  wait(Duration.from_ms(bounce.gap_ms))
+  touch(tab, box.x + x, box.y + y, time: if bounce.does_rest { 900ms } else { 40ms })
+  wait(250ms)
+  expect (tab.screen(), tab.stored(:unsent, "trip")) == after
+}
+
+test "after any held button, neither the lift nor a bounce changes anything" {
+  set_time_limit(10m)
+  (held, is_small) = (each(Held.all), each(true, false))
+
+  // The first lands within the fifth of a second but lifts after it. The second lasts for a hold.
+  bounce = each(
+    Bounce { across: 30, down: 90, is_lift_late: false, gap_ms: 190, does_rest: false },
+    Bounce { across: 70, down: 50, is_lift_late: true, gap_ms: 90, does_rest: true },
+  )
+  expect_only_the_hold_counts(held, is_small, bounce)
+}
+
+test "nor does a bounce at any point or time" (held: Held, is_small: Bool, bounce: Bounce) {
+  set_time_limit(10m)
+  expect_only_the_hold_counts(held, is_small, bounce)
+}
+
+test "a tap's bounce doesn't begin a hold on what the tap has uncovered" {
+  tab = open_tally(continued(Tally(plain_day_one()), [
+    :next_day, :go_down, :visit(1), :rig_as_before(1), :visit(0),
+  ]))
+  box = tab.bounding_box("Down to P2")
+  (x, y) = (box.x + 20.0, box.y + 20.0)
+  touch(tab, x, y)
+  wait(90ms)
+  touch(tab, x, y, time: 900ms)
+  expect pitch_shown(tab) == "P2"
+  wait(250ms)
+  touch(tab, x, y, time: 900ms)
+  expect pitch_shown(tab) == "P3"
 }
