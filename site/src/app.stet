@@ -1,6 +1,7 @@
 import site
 import widgets/dialog
 import widgets/toasts
+import ./parts/presses { PressGuard }
 import ./parts/top_bar { TopBar }
 import ./parts/unsaved { UnsavedNotice }
 import ./screens/lock { LockButton, LockScreen }
@@ -30,6 +31,15 @@ task scroll_to_top {
 }
 
 view Page() {
+  <PressGuard>
+    <Frame/>
+    <LockScreen/>
+    <dialog.ConfirmDialog/>
+    <toasts.ToastList/>
+  </PressGuard>
+}
+
+view Frame() {
   // The key closes any open sheet when another tab changes the trip that it was about.
   <div id="frame" class="frame" key={session.outside_changes}>
     <UnsavedNotice/>
@@ -47,7 +57,4 @@ view Page() {
       :closed => <Summary/>
     }
   </div>
-  <LockScreen/>
-  <dialog.ConfirmDialog/>
-  <toasts.ToastList/>
 }

@@ -15,11 +15,13 @@ pub fn key_in(tab: BrowserTab, number: Str) {
 
 pub fn drop(tab: BrowserTab) -> Text { tab.texts(css("main .drop")).join(" and ") }
 
+// This pauses afterward too.
 pub fn hold(tab: BrowserTab, target: Str) {
   tab.hover(target)
   tab.pointer_down()
   wait(800ms)
   tab.pointer_up()
+  wait(250ms)
 }
 
 // Touches a point of the window, whatever is there, and makes no pause afterward.

@@ -1,3 +1,4 @@
+import random
 import test_tabs { BrowserTab, css, open_tab, wait }
 import ../cases { continued, plain_day_one }
 import ../drawn { open_tally }
@@ -91,15 +92,18 @@ test "a bounce after Go underground leaves her at the pitch" {
   expect (pitch_shown(tab), numerals(tab), ropes_here(tab)) == ("P1", "0 0 0", [])
 }
 
-type Percent = Int where 5 <= it <= 95
+type Percent = Int where 0 <= it <= 100
 type Gap = Int where 0 <= it < 200
 
 data Bounce { across: Percent, down: Percent, is_lift_late: Bool, gap_ms: Gap, does_rest: Bool }
 
+// A button's corners are rounded, so the very corner of its box isn't on it.
+fn along(size: F64, part: Percent) -> F64 { 5.0 + (size - 10.0) * F64(part) / 100.0 }
+
 fn expect_only_the_hold_counts(held: Held, is_small: Bool, bounce: Bounce) {
   tab = open_at(held, is_small: is_small)
   box = tab.bounding_box(held.label)
-  (x, y) = (box.width * F64(bounce.across) / 100.0, box.height * F64(bounce.down) / 100.0)
+  (x, y) = (along(box.width, bounce.across), along(box.height, bounce.down))
   before = tab.screen()
   tab.finger_down(held.label, x, y)
   wait(750ms)
@@ -120,15 +124,38 @@ test "after any held button, neither the lift nor a bounce changes anything" {
 
   // The first lands within the fifth of a second but lifts after it. The second lasts for a hold.
   bounce = each(
-    Bounce { across: 30, down: 90, is_lift_late: false, gap_ms: 190, does_rest: false },
+    Bounce { across: 30, down: 100, is_lift_late: false, gap_ms: 190, does_rest: false },
     Bounce { across: 70, down: 50, is_lift_late: true, gap_ms: 90, does_rest: true },
   )
   expect_only_the_hold_counts(held, is_small, bounce)
 }
 
-test "nor does a bounce at any point or time" (held: Held, is_small: Bool, bounce: Bounce) {
+// A run takes over two seconds in Chromium, so this draws its own few cases.
+test "nor does a bounce at any point or time" {
   set_time_limit(10m)
+  (held, is_small) = (each(Held.all), each(true, false))
+  var dice = random.new(u64(Int(held) * 2 + if is_small { 1 } else { 0 }))
+  bounce = Bounce {
+    across: dice.below(101),
+    down: dice.below(101),
+    is_lift_late: dice.below(2) == 0,
+    gap_ms: dice.below(200),
+    does_rest: dice.below(2) == 0,
+  }
+
   expect_only_the_hold_counts(held, is_small, bounce)
+}
+
+test "a second finger on the glass doesn't hide the thumb's lift" {
+  tab = open_at(:go_down)
+  tab.finger_down("Go underground", 70.0, 28.0)
+  wait(900ms)
+  tab.finger_down(css(".deepest"), 20.0, 20.0, finger: 2)
+  tab.finger_up(finger: 2)
+  tab.finger_up()
+  wait(90ms)
+  touch(tab, 301.0, 744.0)
+  expect tab.texts(css("[aria-selected=true]")) == ["Pitch"]
 }
 
 test "a tap's bounce doesn't begin a hold on what the tap has uncovered" {

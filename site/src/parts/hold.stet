@@ -1,7 +1,7 @@
 import widgets/dialog
 import ../rules/step { Step }
 import ../session
-import ./buttons
+import ./presses
 
 const hold_time = 700ms
 
@@ -18,7 +18,7 @@ pub view HoldButton(label: Str, is_primary: Bool = false, disabled: Bool = false
 
     @was_let_go = false
     await sleep(hold_time)
-    buttons.ignore_lift()
+    presses.ignore_lift()
     await on.hold()
     @is_held = false
   }
@@ -37,6 +37,10 @@ pub view HoldButton(label: Str, is_primary: Bool = false, disabled: Bool = false
     (@is_held, @is_asking) = (false, false)
   }
 
+  fn take_hold(event: PointerEvent) {
+    if event.button == 0 and not disabled and not presses.is_bounce(event) { @is_held = true }
+  }
+
   fn let_go() {
     if @is_held { @was_let_go = true }
     @is_held = false
@@ -50,7 +54,7 @@ pub view HoldButton(label: Str, is_primary: Bool = false, disabled: Bool = false
     style.--hold-time="{hold_time.ms()}ms"
     aria-label={label}
     disabled={disabled}
-    on.pointerdown={if event.button == 0 and not disabled { @is_held = true }}
+    on.pointerdown={take_hold(event)}
     on.pointermove={if not is_inside(event) { let_go() }}
     on.pointerup={let_go()}
     on.pointercancel={let_go()}
