@@ -1,5 +1,7 @@
+import random
 import test_tabs { BrowserTab, css, open_tab, wait }
-import ../thumbs { drop, key_in, open_underground, rig_rope, ropes_here, tap }
+import ../rules/entry
+import ../thumbs { drop, key_in, open_underground, rig_rope, ropes_here, tap, touch }
 
 with test_tabs
 
@@ -49,4 +51,68 @@ test "the warning fits the smallest phone, and is forgotten with its keypad" {
   expect not tab.is_visible(warning)
   tap_twice(tab, "5", 300ms)
   expect typed(tab) == "55 m" and not tab.is_visible(warning)
+}
+
+fn open_keypad(opener: Str) -> BrowserTab {
+  is_underground = opener == "Depth?" or opener == "Cut Red 80 m"
+  tab = if is_underground { open_underground() } else { open_tab("/") }
+  if is_underground { rig_rope(tab, "Red 80 m") }
+  tab.resize(320, 568)
+  tap(tab, opener)
+  wait(1s)
+  tab
+}
+
+fn number(tab: BrowserTab) -> Text { typed(tab).replace(" m", "").replace("–", "") }
+
+test "on every keypad, each tap on a key is either typed or warned of, and no key moves" {
+  set_time_limit(5m)
+  opener = each("Pack a rope", "Allowance for knots 3 m", "8 Slings", "Depth?", "Cut Red 80 m")
+  tab = open_keypad(opener)
+  buttons = tab.bounding_boxes(css(".keys button, .across:last-child > button:is(dialog *)"))
+  expect buttons.size == 14 and buttons.all(box => box.y >= 0.0 and box.y + box.height <= 568.0)
+  names = ["1", "2", "3", "4", "5", "6", "7", "8", "9", ".", "0", "Backspace"]
+  var dice = random.new(u64(opener.size)), at = 0, ignored = 0
+  for _ in 0..24 {
+    // It's the same key, or any, and by an edge that's within a thumb of the next key.
+    if dice.below(2) == 0 { at = dice.below(names.size) }
+    if names[at] == "." and tab.is_disabled("Point") { continue }
+    before = number(tab)
+    wait([0ms, 100ms, 250ms][dice.below(3)])
+    touch(tab, buttons[at].x + 20.0, buttons[at].y + [8.0, 48.0][dice.below(2)])
+    is_warned = tab.is_visible(warning)
+    expect number(tab) == if is_warned { before } else { entry.with_key(before, names[at]) }
+    expect tab.bounding_boxes(css(".keys button")) == buttons[..12]
+    if is_warned { ignored += 1 }
+  }
+
+  expect 0 < ignored < 16
+}
+
+// Within half a second, Stet drops this tap by itself, before the key hears of it.
+test "a second tap on what opened a keypad is warned of, if a key has come under it" {
+  tab = open_tab("/")
+  tab.resize(390, 780)
+  tab.set_reduced_motion(true)
+  opener = tab.bounding_box("Allowance for knots 3 m")
+  (x, y) = (opener.x + 120.0, opener.y + 15.0)
+  touch(tab, x, y)
+  wait(each(90ms, 300ms))
+  touch(tab, x, y)
+  expect number(tab) == "" and tab.is_visible(warning)
+  tab.press("4")
+  expect number(tab) == "4" and not tab.is_visible(warning)
+}
+
+test "a bounce on a key after Unlock is warned of, and the lift isn't" {
+  tab = open_keypad("Depth?")
+  zero = tab.bounding_box(key("0"))
+  tab.hide()
+  tab.show()
+  (x, y) = (zero.x + 40.0, zero.y + 48.0)
+  touch(tab, x, y, time: 900ms)
+  expect number(tab) == "" and not tab.is_visible(warning)
+  wait(90ms)
+  touch(tab, x, y)
+  expect number(tab) == "" and tab.is_visible(warning)
 }
