@@ -86,6 +86,9 @@ that logbook, a tap underground takes 5 or 6 ms on a desktop, against 5 ms with 
   and copying it, saving it or handing it over takes just a tap.
 - A second tap in the same spot within a fifth of a second is ignored, and begins no hold. So is a
   touch that lands there as soon after a hold's lift, whatever has come under the thumb.
+- **A bounce can't be told from quick typing,** so 22 that's typed within a fifth of a second gives
+  2. Whenever a keypad ignores a tap on a key, it says "A quick second tap was ignored", until it
+  next takes a key.
 - Underground, the screen locks when the phone sleeps or you leave the page, and by its padlock.
   Locked, it still shows the drop and the hardware in the bags.
 - Each change is named at the top, and Undo goes back 300 of them. A reload, or a change in another

@@ -2,6 +2,7 @@
 import icons { Icon }
 import ../rules/entry
 import ./buttons { Button }
+import ./presses
 import ./sheet { Sheet }
 
 // `children` go between the number and the keys, to say what the number would do.
@@ -15,6 +16,17 @@ pub view KeypadSheet(
   on.close,
   children: view(),
 ) {
+  var is_tap_ignored = false
+
+  fn enter(number: Str) { (@typed, @is_tap_ignored) = (number, false) }
+
+  // A tap counts as ignored until its key takes it, a moment later. That covers each way of
+  // dropping a bounce, even Stet's own, which lets nothing hear the click.
+  fn note_release(event: PointerEvent) {
+    is_on_key = not event.target_is_self
+    if is_on_key and event.button == 0 and not presses.is_lift() { @is_tap_ignored = true }
+  }
+
   fn finish() {
     on.accept()
     on.close()
@@ -25,29 +37,28 @@ pub view KeypadSheet(
     if event.ctrl or event.alt or event.meta { return }
     number = entry.with_key(@typed, event.key) else return
     if number.has('.') and not is_length { return }
-    @typed = number
+    enter(number)
     Window.focus("accept-number")
   }
 
   <Sheet title={title} on.close={on.close()} on.keydown={type_key(event)}>
+    <p class="ignored" role="status">
+      if @is_tap_ignored { <span class="alarm">"A quick second tap was ignored"</span> }
+    </p>
     <output class="typed" class.blank={@typed.is_empty()}>
       if @typed.is_empty() { "–" } else { {@typed} }
       if is_length { <span>" m"</span> }
     </output>
     children()
-    <div class="keys">
+    <div class="keys" on.mouseup={note_release(event)}>
       for digit in 1..=9 {
-        <Button on.tap={@typed = entry.with_digit(@typed, digit)}>"{digit}"</Button>
+        <Button on.tap={enter(entry.with_digit(@typed, digit))}>"{digit}"</Button>
       }
-      <Button
-        aria-label="Point"
-        disabled={not is_length}
-        on.tap={@typed = entry.with_point(@typed)}
-      >
+      <Button aria-label="Point" disabled={not is_length} on.tap={enter(entry.with_point(@typed))}>
         "."
       </Button>
-      <Button on.tap={@typed = entry.with_digit(@typed, 0)}>"0"</Button>
-      <Button aria-label="Erase" on.tap={@typed = entry.erased(@typed)}>
+      <Button on.tap={enter(entry.with_digit(@typed, 0))}>"0"</Button>
+      <Button aria-label="Erase" on.tap={enter(entry.erased(@typed))}>
         <Icon name={icons.delete}/>
       </Button>
     </div>

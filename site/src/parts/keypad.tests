@@ -116,3 +116,14 @@ test "a bounce on a key after Unlock is warned of, and the lift isn't" {
   touch(tab, x, y)
   expect number(tab) == "" and tab.is_visible(warning)
 }
+
+test "a tap between the keys, or on one that's disabled, isn't warned of" {
+  tab = open_keypad("8 Slings")
+  point = tab.bounding_box("Point")
+  for x in [point.x + 20.0, point.x + point.width + 4.0] {
+    tab.point_at(css(".keys"), x - point.x, 220.0)
+    tab.pointer_down()
+    tab.pointer_up()
+    expect number(tab) == "" and not tab.is_visible(warning)
+  }
+}

@@ -13,6 +13,8 @@ var last_tap: Tap? = none
 
 pub fn ignore_lift() { (@is_lifting, @lifts) = (true, []) }
 
+pub fn is_lift() -> Bool { @latest == :lift }
+
 pub fn note_tap(event: PointerEvent) { @last_tap = tap_of(event) }
 
 pub fn is_bounce(event: PointerEvent) -> Bool {
