@@ -19,10 +19,16 @@ const types = {
   ".png": "image/png",
 };
 
-let isAnswering = true;
-const server = createServer((request, response) => {
-  if (!isAnswering) return;
+let stalledEnding;
+const stalled = [];
+const server = createServer(answer);
+
+function answer(request, response) {
   const path = new URL(request.url, "http://127.0.0.1").pathname;
+  if (stalledEnding !== undefined && path.endsWith(stalledEnding)) {
+    return stalled.push([request, response]);
+  }
+
   const file = join(process.env.SITE, path.slice(folder.length) || "index.html");
   if (!path.startsWith(folder) || !existsSync(file)) return response.writeHead(404).end();
 
@@ -32,7 +38,7 @@ const server = createServer((request, response) => {
     "content-type": types[extname(file)] ?? "text/plain",
   });
   response.end(readFileSync(file));
-});
+}
 
 function findChromium() {
   const onPath = ["chromium", "chromium-browser", "google-chrome", "chrome-headless-shell"]
@@ -104,7 +110,9 @@ function pageFor(call) {
 }
 
 // Each visit starts the browser afresh, so it has only what an earlier one left on the phone.
-export async function visit(title, steps, { endsInCrash = false, phone = "first" } = {}) {
+// `setUp` is a script that runs before the page's own.
+export async function visit(title, steps, options = {}) {
+  const { endsInCrash = false, phone = "first", setUp = "" } = options;
   console.log(title);
   const storage = join(phones, phone);
   const flags = ["--headless", "--remote-debugging-pipe", `--user-data-dir=${storage}`];
@@ -121,7 +129,7 @@ export async function visit(title, steps, { endsInCrash = false, phone = "first"
     // An iPhone can't vibrate, and has to count all the same.
     await call("Page.enable");
     await call("Page.addScriptToEvaluateOnNewDocument", {
-      source: "delete Navigator.prototype.vibrate",
+      source: `delete Navigator.prototype.vibrate; ${setUp}`,
     });
     assert.equal((await call("Page.navigate", { url })).result.errorText, undefined);
     await steps(pageFor(call));
@@ -133,8 +141,16 @@ export async function visit(title, steps, { endsInCrash = false, phone = "first"
   }
 }
 
-export function stallServer() {
-  isAnswering = false;
+// Leaves the requests for this file waiting, or else all of them.
+export function stallServer(file = "") {
+  stalledEnding = file;
+}
+
+// Answers what was stalled, and listens again if it had stopped.
+export async function resumeServer() {
+  stalledEnding = undefined;
+  for (const [request, response] of stalled.splice(0)) answer(request, response);
+  if (!server.listening) await once(server.listen(port, "127.0.0.1"), "listening");
 }
 
 export function stopServer() {
@@ -148,5 +164,6 @@ export function cleanUp() {
 }
 
 await once(server.listen(0, "127.0.0.1"), "listening");
-const url = `http://127.0.0.1:${server.address().port}${folder}`;
+const { port } = server.address();
+const url = `http://127.0.0.1:${port}${folder}`;
 const phones = mkdtempSync(join(tmpdir(), "phones-"));
