@@ -4,9 +4,9 @@ A phone tally of the rope and hardware that a caving team rigs on the way down, 
 the bags on the way out. Its largest figure is the deepest single drop that you can still rig: your
 longest rope in the bags, less your own allowance for knots.
 
-It has no server. It saves on the phone, and once it's been opened over HTTPS it opens again without
-a signal. It's written in Stet, whose pages are experimental, and has been tried only in desktop
-Chromium at a phone's size. It counts what you tell it, so still knot the end of the rope.
+It has no server. It saves on the phone, and once the packing says "Ready for no signal" it opens
+again without one. It's written in Stet, whose pages are experimental, and has been tried only in
+desktop Chromium at a phone's size. It counts what you tell it, so still knot the end of the rope.
 
 ## Using it
 
@@ -31,6 +31,13 @@ out, the strip of pitches is one row, which slides along with you.
 If the phone's storage is full, the tally goes on, but a reload would lose the latest changes. A
 dark red notice says so until a save works, at the top of the page, of each sheet and of the lock.
 It covers no button, and can't be dismissed.
+
+### With no signal
+
+The browser takes a few seconds to keep the page on a first visit. Until it has, the packing says
+"Not yet ready for no signal", and it says so again if the browser throws that copy away. Over plain
+HTTP, or in a browser that can't keep pages, it's never ready. You can go underground either way.
+**A private window forgets the page and the tally when it's closed,** and the page can't tell.
 
 ### The logbook
 
@@ -179,6 +186,8 @@ days are compared with a plain notebook in model.tests. On random pitches, the l
 the sketch are each compared with the warning of a short rope. site/test/offline.mjs opens the built
 site in Chromium, restarts that with a stalled signal and then with none, kills it three seconds
 after a change, and finishes the trip. A real loss of power hasn't been tried.
+site/test/ready.mjs stalls or takes away each thing that the page needs with no signal, and compares
+what the packing says with whether it then opens.
 site/test/expedition.mjs saves the sixty large days, times a tap, and hands them to a second browser
 with no signal, which then rigs a pitch as before with 40 ropes and 999 of each kind of hardware.
 

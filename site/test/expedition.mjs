@@ -102,7 +102,7 @@ try {
   for (const phone of ["second", "first"]) {
     await visit(`The ${phone} phone, at the hut`, async (page) => {
       await page.press("Unpack Red 80 m");
-      await page.isInstalled();
+      await page.shows(".readiness", "Ready for no signal");
     }, { phone });
   }
 

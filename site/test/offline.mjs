@@ -8,7 +8,7 @@ try {
   await visit("At the hut, with a signal", async (page) => {
     await page.press("Unpack Red 80 m");
     await page.shows("main .drop", "52 m");
-    await page.isInstalled();
+    await page.shows(".readiness", "Ready for no signal");
   });
 
   stallServer();

@@ -29,6 +29,8 @@ const losses = {
     await cache.delete("./", { ignoreSearch: true });
   },
   "its service worker": async () => {
+    // Any sooner, the page is still registering it, and would bring it back.
+    await new Promise((resolve) => setTimeout(resolve, 3000));
     await (await navigator.serviceWorker.getRegistration()).unregister();
   },
 };

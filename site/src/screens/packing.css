@@ -20,7 +20,7 @@
 .colours :global(button) { min-height: 2.75rem; padding: 0; font-size: 0.9375rem; }
 .colours :global([aria-pressed="true"]) { border: 3px solid currentColor; }
 
-.screen { --pinned: calc(var(--thumb) + 1rem + 1px); --part-gap: 1rem; --ground: #000; }
+.screen { --pinned: calc(var(--thumb) + 1rem + 1px); --part-gap: 0.75rem; --ground: #000; gap: var(--part-gap); }
 
 /* This is a bar of its own, so that it isn't taken for part of whatever passes beneath it. */
 .pinned {

@@ -6,6 +6,7 @@ import ../parts/deepest { DeepestDrop }
 import ../parts/hold { HoldStep }
 import ../parts/keypad { KeypadSheet }
 import ../parts/more_below { MoreBelow }
+import ../parts/readiness { Readiness }
 import ../parts/rope_tag { RopeTag }
 import ../parts/topo { Topo }
 import ../rules/entry
@@ -21,6 +22,7 @@ pub view Packing() {
   <main class="screen">
     <div class="group">
       <CaveName/>
+      <Readiness/>
       // On a later day, the top of the list of what's in the cave needs this room.
       if session.trip.day == 1 {
         <p class="hint">

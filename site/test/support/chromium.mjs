@@ -97,10 +97,6 @@ function pageFor(call) {
   return {
     run,
     until,
-    isInstalled: () =>
-      until("activated", async () => {
-        return (await navigator.serviceWorker.getRegistration())?.active?.state;
-      }),
     shows: (selector, ...expected) => until(expected, texts, selector),
     // These count as a keyboard's presses, so a button that's held asks for a "Yes" instead.
     async press(...labels) {
