@@ -65,7 +65,7 @@ function connect(chromium) {
     });
 }
 
-function pageFor(call) {
+export function pageFor(call) {
   async function run(look, ...inputs) {
     const expression = `(${look})(...${JSON.stringify(inputs)})`;
     const options = { expression, awaitPromise: true, returnByValue: true };
@@ -94,9 +94,21 @@ function pageFor(call) {
     return button !== undefined;
   }
 
+  function middleOf(label) {
+    const button = document.querySelector(`button[aria-label="${label}"]`);
+    const { x, y, width, height } = button.getBoundingClientRect();
+    return { x: x + width / 2, y: y + height / 2 };
+  }
+
   return {
     run,
     until,
+    async touch(label, ms) {
+      const touchPoints = [await run(middleOf, label)];
+      await call("Input.dispatchTouchEvent", { type: "touchStart", touchPoints });
+      await sleep(ms);
+      await call("Input.dispatchTouchEvent", { type: "touchEnd", touchPoints: [] });
+    },
     shows: (selector, ...expected) => until(expected, texts, selector),
     // These count as a keyboard's presses, so a button that's held asks for a "Yes" instead.
     async press(...labels) {
@@ -106,12 +118,12 @@ function pageFor(call) {
 }
 
 // Each visit starts the browser afresh, so it has only what an earlier one left on the phone.
-// `setUp` is a script that runs before the page's own.
+// `setUp` is a script that runs before the page's own. `steps` gets the page, and the browser's line.
 export async function visit(title, steps, options = {}) {
-  const { endsInCrash = false, phone = "first", setUp = "" } = options;
+  const { endsInCrash = false, phone = "first", setUp = "", moreFlags = [] } = options;
   console.log(title);
   const storage = join(phones, phone);
-  const flags = ["--headless", "--remote-debugging-pipe", `--user-data-dir=${storage}`];
+  const flags = ["--headless", "--remote-debugging-pipe", `--user-data-dir=${storage}`, ...moreFlags];
   if (process.env.STET_NO_BROWSER_SANDBOX === "1") flags.push("--no-sandbox");
   const stdio = ["ignore", "ignore", "ignore", "pipe", "pipe"];
   const chromium = spawn(findChromium(), flags, { stdio, detached: true, timeout: 6 * patienceMs });
@@ -128,7 +140,7 @@ export async function visit(title, steps, options = {}) {
       source: `delete Navigator.prototype.vibrate; ${setUp}`,
     });
     assert.equal((await call("Page.navigate", { url })).result.errorText, undefined);
-    await steps(pageFor(call));
+    await steps(pageFor(call), send);
   } finally {
     // The minus takes in all of this browser's processes, so that none can finish a save.
     if (endsInCrash) process.kill(-chromium.pid, "SIGKILL");
