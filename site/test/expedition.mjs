@@ -4,6 +4,7 @@
 // then rigs a pitch as before, with as much hardware as can be packed.
 import assert from "node:assert/strict";
 import { cleanUp, stopServer, visit } from "./support/chromium.mjs";
+import { copyText, paste } from "./support/texts.mjs";
 
 const days = 60;
 const colours = ["red", "orange", "yellow", "green", "blue", "purple", "white", "black"];
@@ -42,7 +43,7 @@ function heaviestPitch() {
   return { ...closedDay(days + 1), stage: "going_down", gear, riggings };
 }
 
-// These four run in the page. This one saves a trip as another tab would, and keeps the logbook.
+// These two run in the page. This one saves a trip as another tab would, and keeps the logbook.
 function saveTrip(trip) {
   const key = Object.keys(localStorage).find((other) => other.endsWith("/trip"));
   localStorage[key] = JSON.stringify({ ...trip, earlier: JSON.parse(localStorage[key]).earlier });
@@ -62,20 +63,6 @@ async function timeTaps() {
     await new Promise((resolve) => setTimeout(resolve, 20));
   }
   return times.sort((a, b) => a - b)[20];
-}
-
-function copyText() {
-  return new Promise((resolve) => {
-    navigator.clipboard.writeText = async (text) => resolve(text);
-    const buttons = [...document.querySelectorAll("dialog button")];
-    buttons.findLast((button) => button.textContent === "Copy as text").click();
-  });
-}
-
-function paste(text) {
-  const box = document.querySelector("textarea");
-  if (box) box.value = text;
-  return box?.dispatchEvent(new Event("input", { bubbles: true }));
 }
 
 async function tapTime(page) {

@@ -5,6 +5,7 @@ import { writeFileSync } from "node:fs";
 import { join } from "node:path";
 import { setTimeout as sleep } from "node:timers/promises";
 import { cleanUp, pageFor, visit } from "./support/chromium.mjs";
+import { copyText, paste } from "./support/texts.mjs";
 
 // An unpacked extension's id is the hash of its folder, spelled with the letters a to p.
 const folder = join(import.meta.dirname, "support", "reader");
@@ -57,6 +58,39 @@ try {
     await page.shows(`[aria-label="Head out"] small`, "hold it longer");
     await sleep(300);
     await asks();
+
+    // The rest of two days takes in every other held button.
+    async function confirm(label, news) {
+      await press(label);
+      await asks(`${label}?`);
+      await press("Yes");
+      await page.shows(".news p", news);
+    }
+
+    await press("Rig one anchor");
+    await confirm("Next pitch", "P2 begun");
+    await press("Pick a rope", "Rig Blue 55 m");
+    await confirm("Head out", "Headed out");
+    await confirm("Bag the rest", "Rest of P2 in the bags");
+    await press("Up to P1");
+    await confirm("Leave the rest", "Rest of P1 staying");
+    await confirm("Close the trip", "Trip closed");
+    await confirm("Reopen the count", "Count reopened");
+    await press("Undo");
+    await confirm("Redo", "Count reopened");
+    await press("Undo");
+    await confirm("Undo", "Undid: Trip closed");
+    await press("Redo", "Hand over");
+    const handover = await page.run(copyText);
+    await press("Done");
+    await confirm("Pack for day 2", "Day 2 begun");
+    await confirm("Start another cave", "Another cave begun");
+    await press("Take over");
+    await page.until(true, paste, handover);
+    await press("Read the text");
+    await confirm("Take it over", "Took over from day 1");
+    await press("Go underground", "Yes", "Down to P2");
+    await confirm("Rig as before", "P2 rigged as before");
   }, { moreFlags });
 } finally {
   cleanUp();

@@ -1,4 +1,5 @@
-import test_tabs { open_tab, wait }
+import test_tabs { css, open_tab, wait }
+import ../held { Held, open_at }
 import ../thumbs { hold, news, numerals, open_coming_out, open_underground, pitch_shown, tap }
 
 with test_tabs
@@ -126,4 +127,24 @@ test "nor is an unlocking, if the phone is put away partway through it" {
   wait(1s)
   tab.show()
   expect tab.is_visible("Unlock")
+}
+
+// site/test/reader.mjs presses each of them as a screen reader does.
+test "on every held button, a tap, its bounce and a click ask nothing, and a keyboard is asked" {
+  set_time_limit(5m)
+  held = each(Held.all)
+  tab = open_at(held)
+  (before, dialogs) = (tab.stored(:unsent, "trip"), tab.count(css("dialog")))
+  for time in [0ms, 40ms] {
+    tab.finger_down(held.label, 20.0, 20.0)
+    wait(time)
+    tab.finger_up()
+    wait(90ms)
+  }
+
+  tap(tab, held.label)
+  expect tab.is_visible("hold it longer") and tab.count(css("dialog")) == dialogs
+  expect tab.stored(:unsent, "trip") == before
+  tab.press_in(held.label, "enter")
+  expect tab.is_visible("{held.label}?")
 }
