@@ -87,8 +87,11 @@ that logbook, a tap underground takes 5 or 6 ms on a desktop, against 5 ms with 
 
 ### Stray taps
 
-- The large steps have to be held. From a keyboard, they ask instead. Locking or leaving the page
-  calls either off.
+- The large steps have to be held. From a keyboard or a screen reader, they ask instead. Locking or
+  leaving the page calls either off.
+- **A screen reader is known by a click that has no pressure and isn't a finger's or a pen's.** So a
+  mouse that reports no pressure is asked too, and can still hold. A screen reader that passes for a
+  finger isn't asked, and has to use its own gesture for holding.
 - No tap changes a closed trip. On the summary, Undo and Redo are large steps too. It doesn't lock,
   and copying it, saving it or handing it over takes just a tap.
 - A second tap in the same spot within a fifth of a second is ignored, and begins no hold. So is a
@@ -188,6 +191,8 @@ site in Chromium, restarts that with a stalled signal and then with none, kills 
 after a change, and finishes the trip. A real loss of power hasn't been tried.
 site/test/ready.mjs stalls or takes away each thing that the page needs with no signal, and compares
 what the packing says with whether it then opens.
+site/test/reader.mjs presses each held button through Chromium's accessibility tree. A real screen
+reader hasn't been tried.
 site/test/expedition.mjs saves the sixty large days, times a tap, and hands them to a second browser
 with no signal, which then rigs a pitch as before with 40 ropes and 999 of each kind of hardware.
 

@@ -59,7 +59,7 @@ pub view HoldButton(label: Str, is_primary: Bool = false, disabled: Bool = false
     on.pointerup={let_go()}
     on.pointercancel={let_go()}
     on.contextmenu={event.prevent_default()}
-    on.click={if event.click_count == 0 { @is_asking = true }}
+    on.click={if presses.cannot_hold(event) { (@is_asking, @was_let_go) = (true, false) }}
   >
     <span>{label}</span>
     <small>

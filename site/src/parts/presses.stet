@@ -3,10 +3,10 @@
 import browser
 import ../rules/taps { Tap }
 
-// The lift and the bounce are those that follow a hold.
-type Press = ordinary | lift | bounce
+// A screen reader's press is weightless. The lift and the bounce are those that follow a hold.
+type Press = ordinary | weightless | lift | bounce
 
-var latest = Press.ordinary
+var latest = Press.weightless
 var is_lifting = false
 var lifts: List<Tap> = []
 var last_tap: Tap? = none
@@ -14,6 +14,9 @@ var last_tap: Tap? = none
 pub fn ignore_lift() { (@is_lifting, @lifts) = (true, []) }
 
 pub fn is_lift() -> Bool { @latest == :lift }
+
+// Whether a click is from a keyboard or a screen reader.
+pub fn cannot_hold(click: PointerEvent) -> Bool { click.click_count == 0 or @latest == :weightless }
 
 pub fn note_tap(event: PointerEvent) { @last_tap = tap_of(event) }
 
@@ -55,23 +58,22 @@ fn note_lift(event: PointerEvent) {
 // reach the browser's own events.
 fn listen() {
   window.on_pointerdown(event => begin_press(event), capture: true)
-  window.on_mousedown(event => if @latest != :ordinary { stop(event) }, capture: true)
-  window.on_click(event => end_press(event), capture: true)
+  window.on_mousedown(event => stop_if_stray(event), capture: true)
+  window.on_click(event => stop_if_stray(event), capture: true)
 }
 
 fn begin_press(landing: browser.PointerEvent) {
-  @latest = :ordinary
+  // Chromium passes a screen reader off as a mouse, but a real one's button has pressure.
+  is_weightless = landing.pointer_type == "mouse" and landing.pressure == 0.0
+  @latest = if is_weightless { :weightless } else { :ordinary }
 
   // A second finger can land while the first has yet to lift.
   if landing.is_primary { @is_lifting = false }
 }
 
-fn end_press(click: browser.PointerEvent) {
-  is_from_keyboard = click.detail == 0
-  if not is_from_keyboard and replace(edit @latest, :ordinary) != :ordinary { stop(click) }
-}
-
-fn stop(event: Event) {
+fn stop_if_stray(event: MouseEvent) {
+  is_from_keyboard = event.detail == 0
+  if is_from_keyboard or @latest is :ordinary | :weightless { return }
   event.prevent_default()
   event.stop_propagation()
 }
