@@ -1,6 +1,6 @@
 import json
 import test_tabs { BrowserTab, css, open_tab, role, wait }
-import ../cases { closed_on_day_three, continued, day_one, day_one_text }
+import ../cases { closed_on_day_three, continued, day_one, day_one_text, in_utf16, plain_day_one }
 import ../drawn { open_tally }
 import ../rules/tally { Tally }
 import ../thumbs {
@@ -172,6 +172,45 @@ test "a mangled message still brings a note exactly as it was typed" {
   for button in ["Take it over", "Go underground"] { hold(tab, button) }
   tap(tab, "P1: name and note")
   expect tab.value("Note for tomorrow's team") == note
+}
+
+type Saving = greeted_in_1252 | little_endian | big_endian
+
+fn greeting_in_1252() -> List<u8> {
+  greeting = "Hi Zoë, here’s today’s handover – it’s wet:\r\n"
+  greeting.bytes.replace("ë", [0xeb]).replace("’", [0x92]).replace("–", [0x96])
+}
+
+fn saved_as(saving: Saving, text: Str) -> List<u8> {
+  match saving {
+    :greeted_in_1252 => concat([greeting_in_1252(), text])
+    :little_endian => in_utf16(text, is_big_endian: false)
+    :big_endian => in_utf16(text, is_big_endian: true)
+  }
+}
+
+test "a file in Windows-1252 or UTF-16 is offered, unless a letter of the handover is changed" {
+  set_time_limit(2m)
+  saving = each(Saving.all)
+  whole = handover.write(Tally(plain_day_one()).days())
+  half = whole.size / 2
+  changed = whole[..half] + (if whole[half] == 'A' { "B" } else { "A" }) + whole[half + 1..]
+  photograph: List<u8> = [0xff, 0xd8, 0xff, 0xe0, 0, 16, 'J', 'F', 'I', 'F', 0, 0x9c, 0xff, 0xd9]
+  tab = open_tab("/")
+  tap(tab, "Take over")
+  before = saved(tab)
+  for (contents, refusal) in [
+    (saved_as(saving, changed), Refusal.altered),
+    (photograph, Refusal.not_a_handover),
+  ] {
+    choose_file(tab, contents)
+    expect tab.texts(css("dialog .alarm")) == [refusal.advice] and saved(tab) == before
+  }
+
+  choose_file(tab, saved_as(saving, whole))
+  expect tab.texts(css("dialog h2")) == ["Cold Kettle Pot, day 1"]
+  hold(tab, "Take it over")
+  expect tab.texts(css(".hanging"))[0] == "P1 Red 80 m 1 anchor"
 }
 
 test "a new phone takes over a tally from before there was a logbook" {
