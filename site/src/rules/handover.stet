@@ -62,6 +62,10 @@ fn wrap(packed: Str) -> Text { "{opening}\n{packed}\n[{checksum(packed)}]\n{clos
 
 fn checksum(packed: Str) -> Text { crc.crc32(0, packed).hex(8) }
 
+pub fn read_file(contents: [u8]) -> Handover fails Refusal {
+  read_message(contents.utf8() else fail Refusal.not_a_handover)
+}
+
 pub fn read_message(message: Str) -> Handover fails Refusal {
   book = logbook.unpack(unwrap(message)) else fail Refusal.does_not_add_up
   if book.days.is_empty() or book.days.any(day => not (1 <= day.day < Int.max_value())) {

@@ -2,7 +2,7 @@ import bytes
 import codec
 import gzip
 import json
-import ../cases { continued, day_one, day_one_text }
+import ../cases { continued, day_one, day_one_text, in_utf16 }
 import ./sample
 import ./tally { Tally }
 
@@ -32,6 +32,43 @@ test "the words around a handover may mention its marks, or quote its first line
   mention = each("[RopeLefthandover]", opening, closing, "Paste from {opening} to {closing}.")
   expect is_day_one(mention + whole) and is_day_one(whole + mention)
   expect is_day_one("Subject: {whole[..70]}…\n{whole}")
+}
+
+fn holds_day_one(file: [u8]) -> Bool { read_file(file).logbook.days == [Frozen.of(day_one())] }
+
+test "a file's other words may be in any encoding that keeps ASCII" (
+  before: List<u8>,
+  after: List<u8>,
+) {
+  expect holds_day_one(concat(["Hi ", before, of_day_one(), after]))
+}
+
+test "a file in UTF-8 or UTF-16 reads just as its text does" (
+  before: Text,
+  after: Text,
+  cut: Size?,
+) {
+  whole = of_day_one()
+  text = "{before}{whole.first_bytes(cut else whole.size)}{after}"
+  file = match each(0..4) {
+    0 => concat([text])
+    1 => concat(["\u{feff}", text])
+    2 => in_utf16(text, is_big_endian: false)
+    else => in_utf16(text, is_big_endian: true)
+  }
+
+  from_text = (read_message(text).logbook.packed catch why { why.advice })
+  expect (read_file(file).logbook.packed catch why { why.advice }) == from_text
+}
+
+test "the unseen spaces and hyphens of Windows-1252 do no harm either" {
+  (whole, gap) = (of_day_one(), each(u8(0xa0), u8(0xad)))
+  expect holds_day_one(concat([whole[..100], [gap], whole[100..]]))
+}
+
+test "a file in UTF-16 that ends in half a character is cut short" {
+  file = in_utf16(of_day_one(), is_big_endian: each(true, false))
+  expect read_file(file[..file.size - 1]) fails Refusal.cut_short
 }
 
 test "what isn't a handover is refused" {

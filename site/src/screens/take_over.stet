@@ -43,11 +43,17 @@ view ReadSheet(on.read: Handover, on.close) {
     restart if running
 
     @refusal = none
-    if await Files.read_text(file) is some(text) {
-      read_text(text)
-    } else {
+    contents = await Files.read_bytes(file) else {
       @refusal = :not_a_handover
+      return
     }
+
+    offer = handover.read_file(contents) catch why {
+      @refusal = why
+      return
+    }
+
+    on.read(offer)
   }
 
   <Sheet title="Take over" on.close={on.close()}>
