@@ -76,8 +76,9 @@ phone's own, and one Undo puts everything back.
 **Two teams' days aren't merged.** If both have closed a day since they last shared a logbook, the
 phone that takes over loses its own, so copy or save those first.
 
-Added spaces or line breaks, and words before or after a handover, do no harm. One that's cut short,
-altered or doesn't add up is refused, and so is anything else. A handover that's refused or
+Added spaces or line breaks, and words before or after a handover, do no harm. Its file can be in
+UTF-8, an older encoding such as Windows-1252, or UTF-16 with a byte-order mark. One that's cut
+short, altered or doesn't add up is refused, and so is anything else. A handover that's refused or
 cancelled changes nothing.
 
 One day with the sample kit hands over in about 400 characters. **Sixty days of 30 pitches, 40 ropes

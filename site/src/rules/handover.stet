@@ -62,9 +62,20 @@ fn wrap(packed: Str) -> Text { "{opening}\n{packed}\n[{checksum(packed)}]\n{clos
 
 fn checksum(packed: Str) -> Text { crc.crc32(0, packed).hex(8) }
 
-pub fn read_file(contents: [u8]) -> Handover fails Refusal {
-  read_message(contents.utf8() else fail Refusal.not_a_handover)
+pub fn read_file(contents: [u8]) -> Handover fails Refusal { read_message(text_of(contents)) }
+
+// A handover is all ASCII, so an older encoding can be read as Latin-1. That may garble the words
+// around it, which aren't kept.
+fn text_of(contents: [u8]) -> Text {
+  match contents {
+    [0xff, 0xfe, ..] => Text.from_utf16(contents.chunks(2).filter_map(pair => pair.le16(0)))
+    [0xfe, 0xff, ..] => Text.from_utf16(contents.chunks(2).filter_map(pair => pair.be16(0)))
+    else => contents.utf8() else if is_binary(contents) { "" } else { Text.from_latin1(contents) }
+  }
 }
+
+// Searching a photograph as text would freeze the page for seconds.
+fn is_binary(contents: [u8]) -> Bool { contents.has(0) and not contents.contains(opening) }
 
 pub fn read_message(message: Str) -> Handover fails Refusal {
   book = logbook.unpack(unwrap(message)) else fail Refusal.does_not_add_up
