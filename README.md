@@ -24,9 +24,10 @@ desktop Chromium at a phone's size. It counts what you tell it, so still knot th
 *Bags* lists your ropes and the totals, and *Cave* shows every pitch. *Lost or wrong?* writes
 hardware off, or mends a miscount. Tap a rope to write it off or to undo its last cut.
 
-On a screen of 320 by 568 or more, a pitch's numerals and the buttons beneath them stay in sight.
-Its note and its ropes scroll if they need more room, and a glow shows that there's more. Coming
-out, the strip of pitches is one row, which slides along with you.
+In 320 by 568 or more, a pitch's numerals and the buttons beneath them stay in sight. That's the
+room that the page gets, inside the browser's bars, with text of the usual size. A pitch's note and
+its ropes scroll if they need more room, and a glow shows that there's more. Coming out, the strip
+of pitches is one row, which slides along with you.
 
 If the phone's storage is full, the tally goes on, but a reload would lose the latest changes. A
 dark red notice says so until a save works, at the top of the page, of each sheet and of the lock.
@@ -101,7 +102,8 @@ that logbook, a tap underground takes 5 or 6 ms on a desktop, against 5 ms with 
   2. Whenever a keypad ignores a tap on a key, it says "A quick second tap was ignored", until it
   next takes a key.
 - Underground, the screen locks when the phone sleeps or you leave the page, and by its padlock.
-  Locked, it still shows the drop and the hardware in the bags.
+  Locked, it still shows the drop and the hardware in the bags. The lock outlasts a reload, but
+  **a browser that was closed may open unlocked.**
 - Each change is named at the top, and Undo goes back 300 of them. A reload, or a change in another
   tab, keeps the tally but empties Undo. A cut can still be undone from its rope.
 - If a tab has missed another tab's changes, its next press only brings it up to date, and says so.
@@ -185,15 +187,16 @@ Each day in a logbook or a handover is checked in the same way, and has to be cl
 The rest is **only tested**: that a refused or cancelled handover changes nothing, that each button
 takes the step that it names, all that the screens and the summary show, each change's caption,
 which stage may follow which, the keypad, Undo and Redo, the guards against stray taps, that no tap
-changes a closed trip, what fits a small phone, saving, and two tabs at once. Random trips of three
-days are compared with a plain notebook in model.tests. On random pitches, the list to pick from and
-the sketch are each compared with the warning of a short rope. site/test/offline.mjs opens the built
-site in Chromium, restarts that with a stalled signal and then with none, kills it three seconds
-after a change, and finishes the trip. A real loss of power hasn't been tried.
-site/test/ready.mjs stalls or takes away each thing that the page needs with no signal, and compares
-what the packing says with whether it then opens.
-site/test/reader.mjs presses each held button through Chromium's accessibility tree. A real screen
-reader hasn't been tried.
+changes a closed trip, what fits a small phone, saving, being ready for no signal, a file's
+encoding, and two tabs at once. Random trips of three days are compared with a plain notebook in
+model.tests. On random pitches, the list to pick from and the sketch are each compared with the
+warning of a short rope.
+
+site/test/offline.mjs opens the built site in Chromium, restarts that with a stalled signal and then
+with none, kills it three seconds after a change, and finishes the trip. A real loss of power hasn't
+been tried. site/test/ready.mjs stalls or takes away each thing that the page needs with no signal,
+and compares what the packing says with whether it then opens. site/test/reader.mjs presses each
+held button through Chromium's accessibility tree. A real screen reader hasn't been tried.
 site/test/expedition.mjs saves the sixty large days, times a tap, and hands them to a second browser
 with no signal, which then rigs a pitch as before with 40 ropes and 999 of each kind of hardware.
 
