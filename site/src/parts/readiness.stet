@@ -21,10 +21,10 @@ pub view Readiness() {
 fn would_open() -> Bool {
   if not navigator.supports("serviceWorker") { return false }
   worker = await navigator.service_worker.get_registration() else return false
-  script = document.query_selector("script[src]")?.as<HTMLScriptElement>() else return false
+  script = document.query_selector("script[src]")?.get_attribute("src") else return false
   if worker.active?.state != :activated { return false }
 
-  for file in [worker.scope, script.src] {
+  for file in [worker.scope, script] {
     kept = await window.caches.match(
       file,
       cache_name: worker.scope,
