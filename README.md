@@ -96,8 +96,8 @@ that logbook, a tap underground takes 5 or 6 ms on a desktop, against 5 ms with 
   finger isn't asked, and has to use its own gesture for holding.
 - No tap changes a closed trip. On the summary, Undo and Redo are large steps too. It doesn't lock,
   and copying it, saving it or handing it over takes just a tap.
-- A second tap in the same spot within a fifth of a second is ignored, and begins no hold. So is a
-  touch that lands there as soon after a hold's lift, whatever has come under the thumb.
+- A second tap in the same spot within a fifth of a second is ignored, and begins no hold. After a
+  hold, a touch that lands that soon where the thumb lifted does nothing, whatever is there by then.
 - **A bounce can't be told from quick typing,** so 22 that's typed within a fifth of a second gives
   2. Whenever a keypad ignores a tap on a key, it says "A quick second tap was ignored", until it
   next takes a key.

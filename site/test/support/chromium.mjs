@@ -118,12 +118,13 @@ export function pageFor(call) {
 }
 
 // Each visit starts the browser afresh, so it has only what an earlier one left on the phone.
-// `setUp` is a script that runs before the page's own. `steps` gets the page, and the browser's line.
+// `setUp` is a script that runs before the page's own.
 export async function visit(title, steps, options = {}) {
   const { endsInCrash = false, phone = "first", setUp = "", moreFlags = [] } = options;
   console.log(title);
   const storage = join(phones, phone);
-  const flags = ["--headless", "--remote-debugging-pipe", `--user-data-dir=${storage}`, ...moreFlags];
+  const flags = ["--headless", "--remote-debugging-pipe", `--user-data-dir=${storage}`];
+  flags.push(...moreFlags);
   if (process.env.STET_NO_BROWSER_SANDBOX === "1") flags.push("--no-sandbox");
   const stdio = ["ignore", "ignore", "ignore", "pipe", "pipe"];
   const chromium = spawn(findChromium(), flags, { stdio, detached: true, timeout: 6 * patienceMs });
