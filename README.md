@@ -29,6 +29,8 @@ room that the page gets, inside the browser's bars, with text of the usual size.
 its ropes scroll if they need more room, and a glow shows that there's more. Coming out, the strip
 of pitches is one row, which slides along with you.
 
+At the pitch, a note's lines run together, though the summary's text keeps them apart.
+
 If the phone's storage is full, the tally goes on, but a reload would lose the latest changes. A
 dark red notice says so until a save works, at the top of the page, of each sheet and of the lock.
 It covers no button, and can't be dismissed.
@@ -94,6 +96,7 @@ that logbook, a tap underground takes 5 or 6 ms on a desktop, against 5 ms with 
 - **A screen reader is known by a click that has no pressure and isn't a finger's or a pen's.** So a
   mouse that reports no pressure is asked too, and can still hold. A screen reader that passes for a
   finger isn't asked, and has to use its own gesture for holding.
+- A tap can count as a hold if the page freezes under it.
 - No tap changes a closed trip. On the summary, Undo and Redo are large steps too. It doesn't lock,
   and copying it, saving it or handing it over takes just a tap.
 - A second tap in the same spot within a fifth of a second is ignored, and begins no hold. After a
@@ -183,6 +186,7 @@ can't crash unless the day's number overflows. That isn't proved of saving, or o
 A saved trip is **checked as it's read**. If a rope's pieces don't add up, or gear is on a pitch
 that doesn't exist, or it's closed with something uncounted, the page says that it couldn't be read.
 Each day in a logbook or a handover is checked in the same way, and has to be closed.
+A tally that can't be read is warned of only until the next change, and the page can't get it back.
 
 The rest is **only tested**: that a refused or cancelled handover changes nothing, that each button
 takes the step that it names, all that the screens and the summary show, each change's caption,
