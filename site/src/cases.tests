@@ -104,3 +104,11 @@ pub fn in_utf16(text: Str, is_big_endian: Bool) -> List<u8> {
 
   bytes
 }
+
+// The page wrote this for `plain_day_one`, and every later version has to read it.
+pub const written_handover = """
+  [Rope Left handover]
+  H4sIAAAAAAAA/2uUVknsLBda66STnpmpW6XRwrhhz6FNRw9o72ZYxHzfYH7C8rkODxyAyN85PydFwTu1pCQnVSEgv0RCrukb50fhHXZMAdZavw5Edhy0+scApA74nB8UpGg9aaTQrCFHLgFG0NGtPx4tZD661fCR1i9JBWYGUCwA6QMaB+CiakwMQMVA6oBZOVxwAiNYcALjgW+JMEGJOyAxiTsHFr5NavkoLCwSs9D0yEImkBUQIxkZGNDFwaYyMzAxMAIAfN8j0EoCAAA=
+  [d1d6568a]
+  [End of handover]
+  """

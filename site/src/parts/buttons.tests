@@ -172,3 +172,14 @@ test "a tap's bounce doesn't begin a hold on what the tap has uncovered" {
   touch(tab, x, y, time: 900ms)
   expect pitch_shown(tab) == "P3"
 }
+
+// site/test/mouse.mjs holds each of a mouse's buttons, which a page test can't.
+test "a tap that's ignored doesn't make the next one a bounce" {
+  tab = open_underground()
+  for _ in 0..3 {
+    tab.tap("Rig one anchor")
+    wait(130ms)
+  }
+
+  expect numerals(tab) == "2 0 0"
+}

@@ -1,6 +1,6 @@
-import test_tabs { css }
+import test_tabs { css, open_tab }
 import ../thumbs {
-  cut, drop, key_in, ledger_rows, open_coming_out, open_underground, rig_rope, tap,
+  cut, drop, hold, key_in, ledger_rows, open_coming_out, open_underground, rig_rope, tap,
 }
 
 with test_tabs
@@ -67,4 +67,16 @@ test "a cut can be undone while another piece of that rope is written off" {
   expect tab.texts(css(".rope", showing: "Red"))
     == ["Red 70 m reaches 67 m", "Red 10 m written off"]
   expect drop(tab) == "67 m" and ledger_rows(tab)[0] == "Rope, m 187 0 10 197"
+}
+
+test "with the last rope rigged, the figure, the list to pick from and the bags each say so" {
+  tab = open_tab("/")
+  for name in ["Red 80 m", "Blue 55 m", "Yellow 40 m"] { tap(tab, "Unpack {name}") }
+  hold(tab, "Go underground")
+  rig_rope(tab, "Green 22 m")
+  expect tab.texts(css(".deepest p")) == ["0 m", "No rope in the bags"]
+  tap(tab, "Pick another rope")
+  expect tab.is_visible("There's no rope left in the bags.")
+  for button in ["Cancel", "Bags"] { tap(tab, button) }
+  expect tab.is_visible("There's none left.")
 }

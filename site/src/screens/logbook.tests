@@ -4,7 +4,7 @@ import ../drawn { open_tally }
 import ../rules/gear { PieceId }
 import ../rules/tally { Tally }
 import ../thumbs {
-  cut, describe, hold, key_in, logbook_lines, logbook_text, rig_rope, set_depth, tap,
+  cut, describe, hold, key_in, logbook_lines, logbook_text, news, rig_rope, set_depth, tap,
 }
 
 with test_tabs
@@ -135,4 +135,27 @@ test "on the smallest phone, a day says that it goes on below its sketch, until 
   tab.scroll_by(css("dialog .headline"), 0.0, 2000.0)
   wait(1s)
   expect tab.bounding_box(sign).y == tab.bounding_box(css("dialog .last-part")).y
+}
+
+test "each move of a rope is named, and one that's bagged again isn't written off in the logbook" {
+  tab = open_tab("/")
+  tap(tab, "Rename the cave")
+  tab.type("Cave", "Sima Honda")
+  tap(tab, "Done")
+  hold(tab, "Go underground")
+  rig_rope(tab, "Red 80 m")
+  tap(tab, "Cave")
+  expect tab.texts(css(".pane > h2")) == ["Sima Honda, day 1"]
+  tap(tab, "Pitch")
+  hold(tab, "Head out")
+  tap(tab, "Leave Red 80 m")
+  expect news(tab) == "Red rope staying on P1"
+  tap(tab, "Staying: Red 80 m")
+  expect news(tab) == "Red rope on P1"
+  for button in ["Red 80 m", "Write it off"] { tap(tab, button) }
+  expect news(tab) == "Red rope written off"
+  for button in ["Bags", "Red 80 m", "Put it back in the bags", "Pitch"] { tap(tab, button) }
+  expect news(tab) == "Red rope in the bags"
+  hold(tab, "Close the trip")
+  expect logbook_lines(tab) == ["Nothing has been written off.", "Sima Honda, day 1"]
 }

@@ -151,3 +151,20 @@ test "on the narrowest phone, no word of the allowance's label is broken" {
   expect tab.bounding_box(css(".setting span", text: "Allowance for knots")).height < 45.0
   expect not tab.overflows_horizontally(css("html, .setting"))
 }
+
+test "a new rope takes the first colour that's free, or white, and a full keypad takes no more" {
+  set_time_limit(2m)
+  tab = open_tab("/")
+  tap(tab, "Unpack Red 80 m")
+  for colour in ["red", "orange", "purple", "white", "black", "white"] {
+    tap(tab, "Pack a rope")
+    key_in(tab, "10")
+    tap(tab, "Pack {colour}")
+  }
+
+  tap(tab, "Pack a rope")
+  key_in(tab, "1234.56")
+  expect tab.texts(css(".typed")) == ["123.5 m"] and tab.count(css(".alarm")) == 0
+  tap(tab, "Pack white")
+  expect tab.texts(css(".deepest p")) == ["120.5 m", "White 123.5 m, less 3 m for knots"]
+}

@@ -4,8 +4,8 @@ import ../drawn { open_tally }
 import ../rules/step { Step }
 import ../rules/tally { Tally }
 import ../thumbs {
-  drop, hold, in_bags, key_in, ledger_rows, logbook_text, news, numerals, pitch_shown, rig_rope,
-  ropes_here, tap,
+  cut, drop, hold, in_bags, key_in, ledger_rows, logbook_text, news, numerals, open_underground,
+  pitch_shown, rig_rope, ropes_here, tap,
 }
 
 with test_tabs
@@ -180,4 +180,24 @@ test "a thumb that stays down and then lifts taps nothing that has come under it
   expect tab.count(css("dialog")) == 0
   tap(tab, "Undo")
   expect_bare(tab)
+}
+
+test "of two ropes that are alike, the button names just the one that the bags lack" {
+  set_time_limit(2m)
+  tab = open_underground()
+  rig_rope(tab, "Yellow 40 m")
+  cut(tab, "Yellow 40 m", "20")
+  for button in ["Pick another rope", "Rig Yellow 20 m"] { tap(tab, button) }
+  tap(tab, "Rig one sling", times: 2)
+  for button in ["Head out", "Bag the rest", "Close the trip", "Pack for day 2"] {
+    hold(tab, button)
+  }
+
+  for button in [css(".packed li:last-child button"), "8 Slings"] { tap(tab, button) }
+  key_in(tab, "1")
+  tap(tab, "Set")
+  hold(tab, "Go underground")
+  expect tab.texts(css(".reminder")) == ["Last rigged with Yellow 20 m, Yellow 20 m, 2 slings"]
+  expect tab.texts(css(".ways-to-rig button:disabled"))
+    == ["{as_before} Bags lack Yellow 20 m, 1 sling"]
 }

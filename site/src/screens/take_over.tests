@@ -1,6 +1,8 @@
 import json
 import test_tabs { BrowserTab, css, open_tab, role, wait }
-import ../cases { closed_on_day_three, continued, day_one, day_one_text, in_utf16, plain_day_one }
+import ../cases {
+  closed_on_day_three, continued, day_one, day_one_text, in_utf16, plain_day_one, written_handover,
+}
 import ../drawn { open_tally }
 import ../rules/tally { Tally }
 import ../thumbs {
@@ -260,4 +262,22 @@ test "each step of taking over fits the smallest phone" {
   choose_file(tab, of_day_one())
   expect_fits(tab)
   expect tab.bounding_box(css(".lost")).y < tab.bounding_box("Cancel").y - 100.0
+}
+
+test "a handover from an earlier page opens, and pasting it clears the refusal of its file" {
+  tab = open_tab("/")
+  tap(tab, "Take over")
+  choose_file(tab, written_handover[..170])
+  expect tab.texts(css("dialog .alarm"))
+    == ["That handover is cut short. Paste all of it, or ask for it as a file."]
+  tab.paste("Or paste its text", written_handover)
+  expect tab.count(css("dialog .alarm")) == 0
+  tap(tab, "Read the text")
+  hold(tab, "Take it over")
+  expect tab.is_visible("Cold Kettle Pot, day 2") and drop(tab) == "52 m"
+  expect tab.texts(css(".numeral b")) == ["23", "8", "30"]
+  expect tab.texts(css(".hanging")) == [
+    "P1 Red 80 m 1 anchor",
+    "P2 Nothing hanging Last rigged with Blue 55 m, 3 anchors, 2 slings",
+  ]
 }

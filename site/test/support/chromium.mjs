@@ -109,6 +109,12 @@ export function pageFor(call) {
       await sleep(ms);
       await call("Input.dispatchTouchEvent", { type: "touchEnd", touchPoints: [] });
     },
+    async holdMouse(label, button, ms) {
+      const press = { ...(await run(middleOf, label)), button, clickCount: 1 };
+      await call("Input.dispatchMouseEvent", { type: "mousePressed", ...press, force: 0.5 });
+      await sleep(ms);
+      await call("Input.dispatchMouseEvent", { type: "mouseReleased", ...press });
+    },
     shows: (selector, ...expected) => until(expected, texts, selector),
     // These count as a keyboard's presses, so a button that's held asks for a "Yes" instead.
     async press(...labels) {
