@@ -1,6 +1,5 @@
 import test_tabs { css, open_tab }
-
-import ./thumbs { drop, hold, numerals, open_coming_out, open_underground, rig_rope, tap }
+import ./testing/thumbs { drop, hold, numerals, open_coming_out, open_underground, rig_rope, tap }
 
 with test_tabs
 

@@ -1,5 +1,5 @@
 import test_tabs { BrowserTab, css, open_tab }
-import ./thumbs { hold, news, numerals, open_coming_out, open_underground, tap }
+import ./testing/thumbs { hold, news, numerals, open_coming_out, open_underground, tap }
 
 with test_tabs
 

@@ -1,10 +1,11 @@
 import random
 import test_tabs { BrowserTab, css, open_tab, wait }
-import ../cases { continued, plain_day_one }
-import ../drawn { open_tally }
-import ../held { Held, open_at }
 import ../rules/tally { Tally }
-import ../thumbs {
+import ../testing/days { plain_day_one }
+import ../testing/drawn { open_tally }
+import ../testing/held { Held, open_at }
+import ../testing/playing { continued }
+import ../testing/thumbs {
   hold, in_bags, news, numerals, open_underground, pitch_shown, ropes_here, tap, touch,
 }
 

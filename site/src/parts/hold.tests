@@ -1,6 +1,6 @@
 import test_tabs { css, open_tab, wait }
-import ../held { Held, open_at }
-import ../thumbs { hold, news, numerals, open_coming_out, open_underground, pitch_shown, tap }
+import ../testing/held { Held, open_at }
+import ../testing/thumbs { news, numerals, open_coming_out, open_underground, pitch_shown, tap }
 
 with test_tabs
 

@@ -1,7 +1,7 @@
 import random
 import test_tabs { BrowserTab, css, open_tab, wait }
 import ../rules/entry
-import ../thumbs { drop, key_in, open_underground, rig_rope, ropes_here, tap, touch }
+import ../testing/thumbs { drop, key_in, open_underground, rig_rope, ropes_here, tap, touch }
 
 with test_tabs
 

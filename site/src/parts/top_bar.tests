@@ -1,5 +1,5 @@
 import test_tabs { BrowserTab, css, wait }
-import ../thumbs { hold, news, open_closed, open_underground, rig_rope, tap }
+import ../testing/thumbs { hold, news, open_closed, open_underground, rig_rope, tap }
 
 with test_tabs
 

@@ -1,7 +1,7 @@
 import test_tabs { BrowserTab, css }
-import ../drawn { Rigged, open_trip }
 import ../rules/length { in_metres }
-import ../thumbs {
+import ../testing/drawn { Rigged, open_trip }
+import ../testing/thumbs {
   describe, hold, numerals, open_coming_out, open_underground, rig_rope, set_depth, tap,
 }
 

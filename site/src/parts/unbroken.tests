@@ -1,8 +1,9 @@
 import test_tabs { css }
-import ../cases { day_one, day_one_text, played }
-import ../drawn { open_trip }
 import ../rules/step { Pitch }
-import ../thumbs { tap }
+import ../testing/days { day_one, day_one_text }
+import ../testing/drawn { open_trip }
+import ../testing/playing { played }
+import ../testing/thumbs { tap }
 
 test "beside the sketch, a length stays with its unit, and the text is as it was" with test_tabs {
   tab = open_trip(day_one())

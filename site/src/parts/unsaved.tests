@@ -1,5 +1,5 @@
 import test_tabs { BrowserTab, css, open_tab, role }
-import ../thumbs { hold, key_in, open_underground, rig_rope, ropes_here, tap }
+import ../testing/thumbs { hold, key_in, open_underground, rig_rope, ropes_here, tap }
 
 with test_tabs
 

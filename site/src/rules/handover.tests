@@ -2,11 +2,12 @@ import bytes
 import codec
 import gzip
 import json
-import ../cases { continued, day_one, day_one_text, in_utf16 }
+import ../testing/days { day_one, day_one_handover, day_one_text, plain_day_one }
+import ../testing/encodings { in_utf16 }
+import ../testing/old_saves { written_handover }
+import ../testing/playing { continued }
 import ./sample
 import ./tally { Tally }
-
-fn of_day_one() -> Text { write(Tally(day_one()).days()) }
 
 fn is_day_one(message: Str) -> Bool { read_message(message).logbook.days == [Frozen.of(day_one())] }
 
@@ -17,18 +18,18 @@ fn is_refused(message: Str) -> Bool {
 
 test "line breaks, spaces and words around a handover do no harm" {
   gap = each("\n", "\r\n", " ", "\t", "\u{a0}", "\u{200b}", "\u{ad}", "\u{2028}")
-  lines = of_day_one().bytes.chunks(each(1, 60)).map(line => line.utf8_lossy())
+  lines = day_one_handover().bytes.chunks(each(1, 60)).map(line => line.utf8_lossy())
   expect is_day_one("Here you go\n{lines.join(gap)}\nGood luck")
 }
 
 test "any words may come before and after" (before: Text, after: Text) {
   // That would be a second handover and not words, which has a test of its own below.
   if squeezed(before + after).contains("[RopeLefthandover]H4sI") { return }
-  expect is_day_one("{before}{of_day_one()}{after}")
+  expect is_day_one("{before}{day_one_handover()}{after}")
 }
 
 test "the words around a handover may mention its marks, or quote its first line" {
-  whole = of_day_one()
+  whole = day_one_handover()
   mention = each("[RopeLefthandover]", opening, closing, "Paste from {opening} to {closing}.")
   expect is_day_one(mention + whole) and is_day_one(whole + mention)
   expect is_day_one("Subject: {whole[..70]}…\n{whole}")
@@ -40,7 +41,7 @@ test "a file's other words may be in any encoding that keeps ASCII" (
   before: List<u8>,
   after: List<u8>,
 ) {
-  expect holds_day_one(concat(["Hi ", before, of_day_one(), after]))
+  expect holds_day_one(concat(["Hi ", before, day_one_handover(), after]))
 }
 
 test "a file in UTF-8 or UTF-16 reads just as its text does" (
@@ -48,7 +49,7 @@ test "a file in UTF-8 or UTF-16 reads just as its text does" (
   after: Text,
   cut: Size?,
 ) {
-  whole = of_day_one()
+  whole = day_one_handover()
   text = "{before}{whole.first_bytes(cut else whole.size)}{after}"
   file = match each(0..4) {
     0 => concat([text])
@@ -62,12 +63,12 @@ test "a file in UTF-8 or UTF-16 reads just as its text does" (
 }
 
 test "the unseen spaces and hyphens of Windows-1252 do no harm either" {
-  (whole, gap) = (of_day_one(), each(u8(0xa0), u8(0xad)))
+  (whole, gap) = (day_one_handover(), each(u8(0xa0), u8(0xad)))
   expect holds_day_one(concat([whole[..100], [gap], whole[100..]]))
 }
 
 test "a file in UTF-16 that ends in half a character is cut short" {
-  file = in_utf16(of_day_one(), is_big_endian: each(true, false))
+  file = in_utf16(day_one_handover(), is_big_endian: each(true, false))
   expect read_file(file[..file.size - 1]) fails Refusal.cut_short
 }
 
@@ -77,14 +78,14 @@ test "what isn't a handover is refused" {
 }
 
 test "a handover that's cut short anywhere, at either end, is refused" {
-  whole = of_day_one()
+  whole = day_one_handover()
   expect read_message(whole[..whole.size / 2]) fails Refusal.cut_short
   expect read_message(whole[whole.size / 2..]) fails Refusal.cut_short
   for at in 1..whole.size { expect is_refused(whole[..at]) and is_refused(whole[at..]) }
 }
 
 test "a handover with any one character changed, dropped or added is refused" {
-  whole = of_day_one()
+  whole = day_one_handover()
   expect read_message(whole.replace("H4s", "H4t")) fails Refusal.altered
   other = each("A", "z", "0", "=", "[", "é", "")
   for at in 1..whole.size {
@@ -99,7 +100,7 @@ test "a handover with any one character changed, dropped or added is refused" {
 }
 
 test "the same handover twice is accepted, and two that differ are refused" {
-  earlier = of_day_one()
+  earlier = day_one_handover()
   later = write(Tally(day_one(note: "Dry")).days())
   expect is_day_one(earlier + earlier)
   expect read_message(earlier + later) fails Refusal.several
@@ -160,3 +161,5 @@ test "a day is lost if the handover lacks it or has it differently, and only the
   looked = continued(Tally(dry.value), [:reopen, :visit(0), :close]).days()
   expect looked != [dry] and offer.would_lose(looked).is_empty()
 }
+
+expect read_message(written_handover).logbook.days == [Frozen.of(plain_day_one().after(:visit(0)))]

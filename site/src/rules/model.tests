@@ -1,5 +1,6 @@
 // Compares a trip with a notebook that keeps a pile for each place, as a rigger would on paper.
 import json
+import ../testing/thumbs { cut }
 import ./gear { Kind, PieceId }
 import ./ledger { Balance }
 import ./length { Length, Metres }

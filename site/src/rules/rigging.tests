@@ -1,7 +1,8 @@
 import test_tabs { css }
-import ../cases { day_one, day_one_text, played }
-import ../drawn { open_trip }
-import ../thumbs { hold, rig_rope, tap }
+import ../testing/days { day_one, day_one_text }
+import ../testing/drawn { open_trip }
+import ../testing/playing { played }
+import ../testing/thumbs { hold, rig_rope, tap }
 import ./gear { PieceId }
 import ./report
 import ./step { Pitch, Step }

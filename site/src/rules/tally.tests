@@ -1,4 +1,6 @@
-import ../cases { closed_on_day_three, continued, day_one, day_one_text, day_three_text }
+import ../testing/days { day_one, day_one_text }
+import ../testing/old_saves { closed_on_day_three, day_three_text }
+import ../testing/playing { continued }
 import ./report
 import ./sample
 

@@ -1,5 +1,5 @@
 import test_tabs { css, open_tab }
-import ../thumbs {
+import ../testing/thumbs {
   cut, drop, hold, key_in, ledger_rows, open_coming_out, open_underground, rig_rope, tap,
 }
 

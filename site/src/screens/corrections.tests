@@ -1,5 +1,5 @@
 import test_tabs { css }
-import ../thumbs { hold, in_bags, numerals, open_coming_out, open_underground, tap }
+import ../testing/thumbs { hold, in_bags, numerals, open_coming_out, open_underground, tap }
 
 with test_tabs
 

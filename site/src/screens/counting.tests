@@ -1,5 +1,5 @@
 import test_tabs { css, wait }
-import ../thumbs {
+import ../testing/thumbs {
   drop, hold, numerals, open_coming_out, open_with_offcuts, pitch_shown, ropes_here, tap,
 }
 

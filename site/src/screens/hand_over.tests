@@ -1,8 +1,8 @@
 import test_tabs { css, open_tab }
-import ../cases { day_one }
-import ../drawn { open_tally }
 import ../rules/tally { Tally }
-import ../thumbs { hold, tap }
+import ../testing/days { day_one }
+import ../testing/drawn { open_tally }
+import ../testing/thumbs { hold, tap }
 
 with test_tabs
 

@@ -1,5 +1,5 @@
 import test_tabs { css, open_tab, wait }
-import ../thumbs { hold, key_in, numerals, open_underground, rig_rope, ropes_here, tap }
+import ../testing/thumbs { hold, key_in, numerals, open_underground, rig_rope, ropes_here, tap }
 
 with test_tabs
 

@@ -1,9 +1,11 @@
 import test_tabs { BrowserTab, css, open_tab, wait }
-import ../cases { closed_on_day_three, continued, day_one, day_one_text, day_three_text }
-import ../drawn { open_tally }
 import ../rules/gear { PieceId }
 import ../rules/tally { Tally }
-import ../thumbs {
+import ../testing/days { day_one, day_one_text }
+import ../testing/drawn { open_tally }
+import ../testing/old_saves { closed_on_day_three, day_three_text }
+import ../testing/playing { continued }
+import ../testing/thumbs {
   cut, describe, hold, key_in, logbook_lines, logbook_text, news, rig_rope, set_depth, tap,
 }
 

@@ -1,7 +1,7 @@
 import test_tabs { css, open_tab, wait }
-import ../cases { day_one }
-import ../drawn { open_trip }
-import ../thumbs { drop, hold, key_in, ledger_rows, numerals, open_closed, ropes_here, tap }
+import ../testing/days { day_one }
+import ../testing/drawn { open_trip }
+import ../testing/thumbs { drop, hold, key_in, ledger_rows, numerals, open_closed, ropes_here, tap }
 
 with test_tabs
 

@@ -1,5 +1,5 @@
 import test_tabs { css }
-import ../thumbs { describe, hold, news, open_underground, set_depth, tap }
+import ../testing/thumbs { describe, hold, news, open_underground, set_depth, tap }
 
 with test_tabs
 

@@ -1,6 +1,6 @@
 import test_tabs { css, open_tab }
-import ../drawn { Rigged, open_trip, show_trip }
-import ../thumbs {
+import ../testing/drawn { Rigged, open_trip, show_trip }
+import ../testing/thumbs {
   cut, drop, hold, in_bags, key_in, numerals, open_underground, open_with_offcuts, rig_rope,
   ropes_here, set_depth, tap,
 }

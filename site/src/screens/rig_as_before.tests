@@ -1,9 +1,10 @@
 import test_tabs { BrowserTab, css, open_tab, wait }
-import ../cases { continued, day_one, day_one_text }
-import ../drawn { open_tally }
 import ../rules/step { Step }
 import ../rules/tally { Tally }
-import ../thumbs {
+import ../testing/days { day_one, day_one_text }
+import ../testing/drawn { open_tally }
+import ../testing/playing { continued }
+import ../testing/thumbs {
   cut, drop, hold, in_bags, key_in, ledger_rows, logbook_text, news, numerals, open_underground,
   pitch_shown, rig_rope, ropes_here, tap,
 }

@@ -1,5 +1,5 @@
 import test_tabs { open_tab, wait }
-import ../thumbs { hold, in_bags, news, numerals, open_underground, pitch_shown, tap }
+import ../testing/thumbs { hold, in_bags, news, numerals, open_underground, pitch_shown, tap }
 
 with test_tabs
 

@@ -1,5 +1,5 @@
 import test_tabs { BrowserTab, css }
-import ../thumbs {
+import ../testing/thumbs {
   cut, drop, hold, ledger_rows, open_closed, open_underground, open_with_offcuts, rig_rope,
   set_depth, tap,
 }

@@ -1,11 +1,12 @@
 import json
 import test_tabs { BrowserTab, css, open_tab, role, wait }
-import ../cases {
-  closed_on_day_three, continued, day_one, day_one_text, in_utf16, plain_day_one, written_handover,
-}
-import ../drawn { open_tally }
 import ../rules/tally { Tally }
-import ../thumbs {
+import ../testing/days { day_one, day_one_handover, day_one_text, plain_day_one }
+import ../testing/drawn { open_tally }
+import ../testing/encodings { in_utf16 }
+import ../testing/old_saves { closed_on_day_three, written_handover }
+import ../testing/playing { continued }
+import ../testing/thumbs {
   describe, drop, hold, key_in, ledger_rows, logbook_lines, logbook_text, news, rig_rope, tap,
 }
 
@@ -34,8 +35,6 @@ fn lost_days(tab: BrowserTab) -> List<Text> {
 }
 
 fn saved(tab: BrowserTab) -> Text? { tab.stored(:unsent, "trip") }
-
-fn of_day_one() -> Text { handover.write(Tally(day_one()).days()) }
 
 test "two phones pass a cave back and forth" {
   set_time_limit(5m)
@@ -105,13 +104,13 @@ test "an older handover warns of the day that it lacks, and can be cancelled or 
   tab = open_tally(packing_for_day_three())
   tab.resize(320, 568)
   before = saved(tab)
-  offer_text(tab, of_day_one())
+  offer_text(tab, day_one_handover())
   expect tab.texts(css(".lost p")) == ["Cold Kettle Pot, day 2 on this phone will be lost."]
   tap(tab, "Cancel")
   expect saved(tab) == before and tab.is_disabled("Undo") and tab.count(css("dialog")) == 0
 
   tab.scroll_by(css(".deepest"), 0.0, 400.0)
-  offer_text(tab, of_day_one())
+  offer_text(tab, day_one_handover())
   hold(tab, "Take it over")
   expect tab.is_visible("Cold Kettle Pot, day 2") and news(tab) == "Took over from day 1"
   expect tab.bounding_box(css("#top-bar")).y == 0.0
@@ -138,7 +137,7 @@ test "a handover that's refused says what to do, and changes nothing" {
   set_time_limit(2m)
   tab = open_tally(packing_for_day_three())
   before = saved(tab)
-  whole = of_day_one()
+  whole = day_one_handover()
   half = whole.size / 2
   tap(tab, "Take over")
   for contents in [List<u8>(), [0xff, 0xfe]] {
@@ -228,7 +227,7 @@ test "a new phone takes over a tally from before there was a logbook" {
 
 test "a tab can't take over a tally that another has since taken underground" {
   tab = open_tally(packing_for_day_three())
-  offer_text(tab, of_day_one())
+  offer_text(tab, day_one_handover())
   underground = json.encode(packing_for_day_three().after(:go_down))
   is_heard = each(true, false)
   tab.store(:unsent, "trip", underground, is_heard: is_heard)
@@ -239,7 +238,7 @@ test "a tab can't take over a tally that another has since taken underground" {
 test "with storage full, a reload brings back this phone's own tally and logbook together" {
   tab = open_tally(packing_for_day_three())
   tab.set_storage_full(true)
-  offer_text(tab, of_day_one())
+  offer_text(tab, day_one_handover())
   hold(tab, "Take it over")
   expect tab.is_visible("Cold Kettle Pot, day 2") and tab.count(css(".unsaved")) == 1
   tab.reload()
@@ -257,9 +256,9 @@ test "each step of taking over fits the smallest phone" {
   tab = open_tally(packing_for_day_three())
   tab.resize(320, 568)
   expect_fits(tab)
-  offer_text(tab, of_day_one()[..300])
+  offer_text(tab, day_one_handover()[..300])
   expect_fits(tab)
-  choose_file(tab, of_day_one())
+  choose_file(tab, day_one_handover())
   expect_fits(tab)
   expect tab.bounding_box(css(".lost")).y < tab.bounding_box("Cancel").y - 100.0
 }

@@ -1,10 +1,11 @@
 import test_tabs { BoundingBox, BrowserTab, css, wait }
-import ../cases { day_one, played }
-import ../drawn { HungRope, Rigged, open_trip }
 import ../rules/sample
 import ../rules/step { Step }
 import ../rules/trip { Trip }
-import ../thumbs { describe, hold, open_coming_out, tap }
+import ../testing/days { day_one }
+import ../testing/drawn { HungRope, Rigged, open_trip }
+import ../testing/playing { played }
+import ../testing/thumbs { describe, hold, open_coming_out, tap }
 
 with test_tabs
 

@@ -1,10 +1,11 @@
 // Every button that has to be held, and a way to bring each on to the screen.
 import test_tabs { BrowserTab }
-import ./cases { continued, plain_day_one }
+import ../rules/handover
+import ../rules/step { Step }
+import ../rules/tally { Tally }
+import ./days { plain_day_one }
 import ./drawn { open_tally }
-import ./rules/handover
-import ./rules/step { Step }
-import ./rules/tally { Tally }
+import ./playing { continued }
 import ./thumbs { hold, tap }
 
 pub table Held | label: Str {

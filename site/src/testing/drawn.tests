@@ -1,12 +1,13 @@
 // Trips that are made from plain values, so that a page test can draw them at random.
 import json
 import test_tabs { BrowserTab, open_tab }
-import ./rules/gear { PieceId }
-import ./rules/length { Allowance, Length }
-import ./rules/rope { Colour }
-import ./rules/step { Pitch, Step }
-import ./rules/tally { Tally }
-import ./rules/trip { Trip }
+import ../rules/gear { PieceId }
+import ../rules/length { Allowance, Length }
+import ../rules/rope { Colour }
+import ../rules/step { Pitch, Step }
+import ../rules/tally { Tally }
+import ../rules/trip { Trip }
+import ./playing { played }
 
 pub data HungRope { colour: Colour, length: Length, is_staying: Bool = false }
 
@@ -29,10 +30,7 @@ pub fn Rigged.trip(self) -> Trip {
   }
 
   steps.extend([:rig_more, :describe_pitch(0, Pitch { depth: @depth })])
-  var trip = Trip("A drawn cave", @allowance)
-  for step in steps { expect trip.apply(step) }
-
-  trip
+  played(Trip("A drawn cave", @allowance), steps)
 }
 
 pub fn show_trip(tab: BrowserTab, trip: Trip) { tab.store(:unsent, "trip", json.encode(trip)) }
