@@ -1,4 +1,5 @@
 import test_tabs { css, open_tab }
+import ./testing/phones { saved, set_saved }
 import ./testing/thumbs { drop, hold, numerals, open_coming_out, open_underground, rig_rope, tap }
 
 with test_tabs
@@ -29,8 +30,8 @@ test "a small phone shows a whole pitch at once, with the drop as its largest fi
 test "a saved rope whose pieces don't add up isn't believed" {
   tab = open_tab("/")
   tap(tab, "Unpack Red 80 m")
-  saved = tab.stored(:unsent, "trip") else panic("it was just saved")
-  tab.store(:unsent, "trip", saved.replace(`[{"length":55`, `[{"length":95`))
+  honest = saved(tab) else panic("it was just saved")
+  set_saved(tab, honest.replace(`[{"length":55`, `[{"length":95`))
   tab.reload()
   expect drop(tab) == "77 m" and tab.has_text(css(".alarm"), "couldn't be read")
   tap(tab, "Unpack Red 80 m")
@@ -42,9 +43,9 @@ test "a saved summary with a rope that's uncounted, or on no pitch, isn't believ
   tab = open_underground()
   rig_rope(tab, "Red 80 m")
   for button in ["Head out", "Leave the rest", "Close the trip"] { hold(tab, button) }
-  saved = tab.stored(:unsent, "trip") else panic("it was just saved")
+  honest = saved(tab) else panic("it was just saved")
   for (place, alarms) in [(`{"rigged":0}`, 1), (`{"left":1}`, 1), (`{"left":0}`, 0)] {
-    tab.store(:unsent, "trip", saved.replace(`{"left":0}`, place))
+    set_saved(tab, honest.replace(`{"left":0}`, place))
     tab.reload()
     expect tab.count(css(".alarm"), showing: "couldn't be read") == alarms
   }

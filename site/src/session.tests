@@ -1,11 +1,12 @@
 import test_tabs { BrowserTab, css, open_tab }
+import ./testing/phones { saved, set_saved }
 import ./testing/thumbs { hold, news, numerals, open_coming_out, open_underground, tap }
 
 with test_tabs
 
 // A tab that the phone has frozen isn't told what another one saves.
 fn miss_the_work_of(other: BrowserTab, frozen: BrowserTab) {
-  frozen.store(:unsent, "trip", other.stored(:unsent, "trip"), is_heard: false)
+  set_saved(frozen, saved(other), is_heard: false)
 }
 
 test "Undo in a tab that was frozen doesn't erase what's been counted since" {
@@ -30,7 +31,7 @@ test "on a screen that's out of date, a press only brings it up to date" {
 
   // These are all the ways that the trip gets changed. A slow press works on any button.
   hold(frozen, each("Undo", "Redo", "Rig one sling", "Head out", "Pitch above"))
-  expect frozen.stored(:unsent, "trip") == other.stored(:unsent, "trip")
+  expect saved(frozen) == saved(other)
   expect frozen.texts(css("main")) == other.texts(css("main"))
   expect frozen.is_disabled("Undo") and not frozen.is_visible("Redo")
   expect news(frozen) == "Not done: another tab had changed the tally"
@@ -54,7 +55,7 @@ test "words are saved as soon as they're typed" {
   tab = open_sheet_with(field)
   for words in ["Loose", "Loose flake"] {
     tab.type(field.label, words)
-    expect tab.stored(:unsent, "trip")?.contains("\"{words}\"") == true
+    expect saved(tab)?.contains("\"{words}\"") == true
   }
 }
 

@@ -2,8 +2,8 @@ import random
 import test_tabs { BrowserTab, css, open_tab, wait }
 import ../rules/tally { Tally }
 import ../testing/days { plain_day_one }
-import ../testing/drawn { open_tally }
 import ../testing/held { Held, open_at }
+import ../testing/phones { open_tally, saved }
 import ../testing/playing { continued }
 import ../testing/thumbs {
   hold, in_bags, news, numerals, open_underground, pitch_shown, ropes_here, tap, touch,
@@ -108,7 +108,7 @@ fn expect_only_the_hold_counts(held: Held, is_small: Bool, bounce: Bounce) {
   before = tab.screen()
   tab.finger_down(held.label, x, y)
   wait(750ms)
-  after = (tab.screen(), tab.stored(:unsent, "trip"))
+  after = (tab.screen(), saved(tab))
   expect after.0 != before
 
   if bounce.is_lift_late { wait(1s) }
@@ -116,7 +116,7 @@ fn expect_only_the_hold_counts(held: Held, is_small: Bool, bounce: Bounce) {
   wait(Duration.from_ms(bounce.gap_ms))
   touch(tab, box.x + x, box.y + y, time: if bounce.does_rest { 900ms } else { 40ms })
   wait(250ms)
-  expect (tab.screen(), tab.stored(:unsent, "trip")) == after
+  expect (tab.screen(), saved(tab)) == after
 }
 
 test "after any held button, neither the lift nor a bounce changes anything" {

@@ -1,5 +1,6 @@
 import test_tabs { css, open_tab, wait }
 import ../testing/held { Held, open_at }
+import ../testing/phones { saved }
 import ../testing/thumbs { news, numerals, open_coming_out, open_underground, pitch_shown, tap }
 
 with test_tabs
@@ -134,7 +135,7 @@ test "on every held button, a tap, its bounce and a click ask nothing, and a key
   set_time_limit(5m)
   held = each(Held.all)
   tab = open_at(held)
-  (before, dialogs) = (tab.stored(:unsent, "trip"), tab.count(css("dialog")))
+  (before, dialogs) = (saved(tab), tab.count(css("dialog")))
   for time in [0ms, 40ms] {
     tab.finger_down(held.label, 20.0, 20.0)
     wait(time)
@@ -144,7 +145,7 @@ test "on every held button, a tap, its bounce and a click ask nothing, and a key
 
   tap(tab, held.label)
   expect tab.is_visible("hold it longer") and tab.count(css("dialog")) == dialogs
-  expect tab.stored(:unsent, "trip") == before
+  expect saved(tab) == before
   tab.press_in(held.label, "enter")
   expect tab.is_visible("{held.label}?")
 }

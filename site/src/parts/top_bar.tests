@@ -1,4 +1,5 @@
 import test_tabs { BrowserTab, css, wait }
+import ../testing/phones { saved }
 import ../testing/thumbs { hold, news, open_closed, open_underground, rig_rope, tap }
 
 with test_tabs
@@ -58,7 +59,7 @@ test "however she came to the summary, no tap on any of its buttons changes the 
 
   // In a window this tall, every button is in sight.
   tab.resize(390, 1600)
-  closed = tab.stored(:unsent, "trip")
+  closed = saved(tab)
   expect tab.is_visible("For tomorrow's team")
   tap_every_button(tab, closed)
   expect tab.copied() is not none and tab.downloads().size == 4
@@ -77,7 +78,7 @@ fn tap_every_button(tab: BrowserTab, closed: Text?) {
       tab.finger_down(css(layer(sheets)), button.x - corner.x + 20.0, button.y - corner.y + 20.0)
       tab.finger_up()
       wait(pause)
-      expect tab.stored(:unsent, "trip") == closed and tab.count(css("dialog:not(.panel)")) == 0
+      expect saved(tab) == closed and tab.count(css("dialog:not(.panel)")) == 0
     }
 
     // Each sheet has a button that closes it.

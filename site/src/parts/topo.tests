@@ -1,6 +1,7 @@
 import test_tabs { BrowserTab, css }
 import ../rules/length { in_metres }
-import ../testing/drawn { Rigged, open_trip }
+import ../testing/drawn { Rigged }
+import ../testing/phones { open_without_logbook }
 import ../testing/thumbs {
   describe, hold, numerals, open_coming_out, open_underground, rig_rope, set_depth, tap,
 }
@@ -84,7 +85,7 @@ test "any ropes are drawn end to end as listed, to the floor unless they're flag
   rigged: Rigged,
 ) {
   set_time_limit(5m)
-  tab = open_trip(rigged.trip())
+  tab = open_without_logbook(rigged.trip())
   tab.press_in("Cave", "enter")
   spans = ropes_drawn(tab, 1)
   expect spans.map(span => span.paint) == rigged.ropes.map(rope => some("{rope.colour.paint}"))

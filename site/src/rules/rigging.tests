@@ -1,6 +1,6 @@
 import test_tabs { css }
 import ../testing/days { day_one, day_one_text }
-import ../testing/drawn { open_trip }
+import ../testing/phones { open_without_logbook }
 import ../testing/playing { played }
 import ../testing/thumbs { hold, rig_rope, tap }
 import ./gear { PieceId }
@@ -45,7 +45,7 @@ test "after turning back, what's marked as staying is remembered too" {
 }
 
 test "the reminder is beside the sketch, and at the pitch until it has a rope" with test_tabs {
-  tab = open_trip(day_one())
+  tab = open_without_logbook(day_one())
   hold(tab, "Pack for day 2")
   expect tab.texts(css(".hanging"))[1] == "P2 (50 m) Nothing hanging {as_on_day_one}"
   hold(tab, "Go underground")

@@ -2,8 +2,8 @@ import test_tabs { BrowserTab, css, open_tab, wait }
 import ../rules/gear { PieceId }
 import ../rules/tally { Tally }
 import ../testing/days { day_one, day_one_text }
-import ../testing/drawn { open_tally }
 import ../testing/old_saves { closed_on_day_three, day_three_text }
+import ../testing/phones { open_tally, set_saved }
 import ../testing/playing { continued }
 import ../testing/thumbs {
   cut, describe, hold, key_in, logbook_lines, logbook_text, news, rig_rope, set_depth, tap,
@@ -92,14 +92,14 @@ test "Undo and Redo keep the logbook in step, and it outlasts another cave" {
 
 test "a tally that was saved closed before there was a logbook is its first day" {
   tab = open_tab("/")
-  tab.store(:unsent, "trip", closed_on_day_three)
+  set_saved(tab, closed_on_day_three)
   tab.reload()
   expect logbook_lines(tab) == ["1 sling written off in all.", "Cold Kettle Pot, day 3"]
   hold(tab, "Pack for day 4")
   expect logbook_text(tab, "Cold Kettle Pot, day 3") == day_three_text
 }
 
-fn expect_fits(tab: BrowserTab, last_button: Str) {
+fn expect_foot_in_sight(tab: BrowserTab, last_button: Str) {
   foot = tab.bounding_box(last_button)
   expect foot.y + foot.height <= 568.0 and not tab.overflows_horizontally(css("html, dialog"))
   expect tab.bounding_boxes(css("dialog button")).all(box => box.height >= 48.0)
@@ -120,9 +120,9 @@ test "a long logbook fits the smallest phone, and its total takes in every day" 
   tab.resize(320, 568)
   tap(tab, "Logbook")
   expect tab.texts(css(".in-all")) == ["62 m of rope, 12 anchors and 1 sling written off in all."]
-  expect_fits(tab, "Close")
+  expect_foot_in_sight(tab, "Close")
   tap(tab, "Cold Kettle Pot, day 1")
-  expect_fits(tab, "Back to the logbook")
+  expect_foot_in_sight(tab, "Back to the logbook")
 }
 
 test "on the smallest phone, a day says that it goes on below its sketch, until its end" {

@@ -1,6 +1,6 @@
 import test_tabs { css, open_tab, wait }
 import ../testing/days { day_one }
-import ../testing/drawn { open_trip }
+import ../testing/phones { open_without_logbook }
 import ../testing/thumbs { drop, hold, key_in, ledger_rows, numerals, open_closed, ropes_here, tap }
 
 with test_tabs
@@ -132,7 +132,7 @@ test "on day 2, the list of what's in the cave shows above the button, and says 
 }
 
 test "More below lies over none of the words beside the sketch" {
-  tab = open_trip(day_one().after(:next_day))
+  tab = open_without_logbook(day_one().after(:next_day))
   for (width, height) in [(390, 780), (320, 568), (360, 700), (600, 900)] {
     tab.resize(width, height)
     sign = tab.bounding_box(css(".more-below"))

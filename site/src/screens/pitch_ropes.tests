@@ -1,5 +1,6 @@
 import test_tabs { css, open_tab }
-import ../testing/drawn { Rigged, open_trip, show_trip }
+import ../testing/drawn { Rigged }
+import ../testing/phones { open_without_logbook, save_without_logbook }
 import ../testing/thumbs {
   cut, drop, hold, in_bags, key_in, numerals, open_underground, open_with_offcuts, rig_rope,
   ropes_here, set_depth, tap,
@@ -137,12 +138,12 @@ test "whatever hangs there, the list gives just the warning that rigging a rope 
 ) {
   set_time_limit(5m)
   trip = rigged.trip()
-  tab = open_trip(trip)
+  tab = open_without_logbook(trip)
   tab.press_in(if rigged.ropes.is_empty() { "Pick a rope" } else { "Pick another rope" }, "enter")
   foretold = tab.texts(css("dialog small", showing: "short"))
 
   // A tap would need Chromium, which is ten times as slow.
   spare = trip.gear.lines_at(:bags)[0]
-  show_trip(tab, trip.after(:move_line(spare.id, :rigged(0))))
+  save_without_logbook(tab, trip.after(:move_line(spare.id, :rigged(0))))
   expect tab.texts(css(".alarm")) == foretold.map(short => "The rope may be {short}.")
 }

@@ -2,11 +2,11 @@ import test_tabs { BrowserTab, css, open_tab, wait }
 import ../rules/step { Step }
 import ../rules/tally { Tally }
 import ../testing/days { day_one, day_one_text }
-import ../testing/drawn { open_tally }
+import ../testing/phones { open_tally, saved }
 import ../testing/playing { continued }
 import ../testing/thumbs {
-  cut, drop, hold, in_bags, key_in, ledger_rows, logbook_text, news, numerals, open_underground,
-  pitch_shown, rig_rope, ropes_here, tap,
+  cut, drop, handed_over, hold, in_bags, key_in, ledger_rows, logbook_text, news, numerals,
+  offer_text, open_underground, pitch_shown, rig_rope, ropes_here, tap,
 }
 
 with test_tabs
@@ -48,11 +48,11 @@ test "a hold rigs what the reminder names, and a tap doesn't" {
 
 test "one Undo takes back the hold, and Redo outlasts a reload" {
   tab = open_at_p2()
-  before = tab.stored(:unsent, "trip")
+  before = saved(tab)
   hold(tab, as_before)
   tap(tab, "Undo")
   expect_bare(tab)
-  expect news(tab) == "Undid: P2 rigged as before" and tab.stored(:unsent, "trip") == before
+  expect news(tab) == "Undid: P2 rigged as before" and saved(tab) == before
   tap(tab, "Redo")
   tab.reload()
   hold(tab, "Unlock")
@@ -104,12 +104,9 @@ test "a phone that took over rigs both ropes, and just one of two that are alike
   for button in ["Pick another rope", "Rig Green 22 m"] { tap(first, button) }
   tap(first, "Rig one anchor", times: 2)
   for button in ["Head out", "Bag the rest", "Close the trip"] { hold(first, button) }
-  for button in ["Hand over", "Copy as text"] { tap(first, button) }
 
   second = open_tab("/", browser: "second")
-  tap(second, "Take over")
-  second.paste("Or paste its text", first.copied() else panic("it was just copied"))
-  tap(second, "Read the text")
+  offer_text(second, handed_over(first))
   hold(second, "Take it over")
   tap(second, "Pack a rope")
   key_in(second, "22")

@@ -2,26 +2,16 @@ import json
 import test_tabs { BrowserTab, css, open_tab, role, wait }
 import ../rules/tally { Tally }
 import ../testing/days { day_one, day_one_handover, day_one_text, plain_day_one }
-import ../testing/drawn { open_tally }
 import ../testing/encodings { in_utf16 }
 import ../testing/old_saves { closed_on_day_three, written_handover }
+import ../testing/phones { open_tally, saved, set_saved }
 import ../testing/playing { continued }
 import ../testing/thumbs {
-  describe, drop, hold, key_in, ledger_rows, logbook_lines, logbook_text, news, rig_rope, tap,
+  describe, drop, handed_over, hold, key_in, ledger_rows, logbook_lines, logbook_text, news,
+  offer_text, rig_rope, tap,
 }
 
 with test_tabs
-
-fn handed_over(tab: BrowserTab) -> Text {
-  for button in ["Hand over", "Copy as text", "Done"] { tap(tab, button) }
-  tab.copied() else panic("it was just copied")
-}
-
-fn offer_text(tab: BrowserTab, text: Str) {
-  tap(tab, "Take over")
-  tab.paste("Or paste its text", text)
-  tap(tab, "Read the text")
-}
 
 fn choose_file(tab: BrowserTab, contents: [u8]) {
   tab.add_file("handover.txt", "text/plain", contents)
@@ -33,8 +23,6 @@ fn lost_days(tab: BrowserTab) -> List<Text> {
   expect tab.is_visible("Take it over")
   tab.texts(css(".lost b"))
 }
-
-fn saved(tab: BrowserTab) -> Text? { tab.stored(:unsent, "trip") }
 
 test "two phones pass a cave back and forth" {
   set_time_limit(5m)
@@ -216,7 +204,7 @@ test "a file in Windows-1252 or UTF-16 is offered, unless a letter of the handov
 
 test "a new phone takes over a tally from before there was a logbook" {
   old_phone = open_tab("/")
-  old_phone.store(:unsent, "trip", closed_on_day_three)
+  set_saved(old_phone, closed_on_day_three)
   tab = open_tab("/", browser: "B")
   offer_text(tab, handed_over(old_phone))
   hold(tab, "Take it over")
@@ -230,7 +218,7 @@ test "a tab can't take over a tally that another has since taken underground" {
   offer_text(tab, day_one_handover())
   underground = json.encode(packing_for_day_three().after(:go_down))
   is_heard = each(true, false)
-  tab.store(:unsent, "trip", underground, is_heard: is_heard)
+  set_saved(tab, underground, is_heard: is_heard)
   if not is_heard { hold(tab, "Take it over") }
   expect saved(tab) == underground and tab.count(css("dialog")) == 0
 }
@@ -245,7 +233,7 @@ test "with storage full, a reload brings back this phone's own tally and logbook
   expect tab.is_visible("Cold Kettle Pot, day 3") and logbook_lines(tab).size == 3
 }
 
-fn expect_fits(tab: BrowserTab) {
+fn expect_every_button_in_sight(tab: BrowserTab) {
   expect not tab.overflows_horizontally(css("html, dialog, button"))
   expect tab.bounding_boxes(css("dialog button, .pinned > button")).all(
     box => box.height >= 48.0 and box.width >= 48.0 and box.y >= 0.0 and box.y + box.height <= 568.0
@@ -255,11 +243,11 @@ fn expect_fits(tab: BrowserTab) {
 test "each step of taking over fits the smallest phone" {
   tab = open_tally(packing_for_day_three())
   tab.resize(320, 568)
-  expect_fits(tab)
+  expect_every_button_in_sight(tab)
   offer_text(tab, day_one_handover()[..300])
-  expect_fits(tab)
+  expect_every_button_in_sight(tab)
   choose_file(tab, day_one_handover())
-  expect_fits(tab)
+  expect_every_button_in_sight(tab)
   expect tab.bounding_box(css(".lost")).y < tab.bounding_box("Cancel").y - 100.0
 }
 

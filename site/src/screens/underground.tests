@@ -3,7 +3,8 @@ import ../rules/sample
 import ../rules/step { Step }
 import ../rules/trip { Trip }
 import ../testing/days { day_one }
-import ../testing/drawn { HungRope, Rigged, open_trip }
+import ../testing/drawn { HungRope, Rigged }
+import ../testing/phones { open_without_logbook }
 import ../testing/playing { played }
 import ../testing/thumbs { describe, hold, open_coming_out, tap }
 
@@ -39,7 +40,7 @@ fn thirty_pitches() -> Trip {
 
 test "coming out of 30 pitches, the counts are in sight, and the strip follows her" {
   set_time_limit(2m)
-  tab = open_trip(thirty_pitches())
+  tab = open_without_logbook(thirty_pitches())
   tab.resize(360, 700)
   describe(tab, "", note: "Loose flake on the left of the second rebelay, so keep well right")
   hold(tab, "Head out")
@@ -68,7 +69,7 @@ test "the smallest phone shows a note, a rope and the counts at once" {
 test "it shows a reminder, both ways to rig a rope and the counts at once, even if rope is lacking" {
   set_time_limit(2m)
   packing: List<Step> = each([], [:unpack_rope(2), :pack_hardware(:anchor, 2)])
-  tab = open_trip(played(day_one(), [:next_day] + packing + [:go_down, :visit(1)]))
+  tab = open_without_logbook(played(day_one(), [:next_day] + packing + [:go_down, :visit(1)]))
   tab.resize(320, 568)
   expect_counts_in_sight(tab, 568.0)
   expect tab.count(css(".reminder, .ways-to-rig button")) == 3
@@ -80,7 +81,7 @@ test "it shows a reminder, both ways to rig a rope and the counts at once, even 
 test "going down or coming out, a long note and many ropes scroll, and the counts stay put" {
   set_time_limit(2m)
   ropes = List.filled(5, HungRope { colour: :yellow, length: 20.5 })
-  tab = open_trip(Rigged { ropes, depth: 200.0 }.trip())
+  tab = open_without_logbook(Rigged { ropes, depth: 200.0 }.trip())
   (width, height) = each((320, 568), (360, 700))
   tab.resize(width, height)
   describe(tab, "", note: "Loose flake. ".repeat(20))

@@ -1,11 +1,8 @@
 // Trips that are made from plain values, so that a page test can draw them at random.
-import json
-import test_tabs { BrowserTab, open_tab }
 import ../rules/gear { PieceId }
 import ../rules/length { Allowance, Length }
 import ../rules/rope { Colour }
 import ../rules/step { Pitch, Step }
-import ../rules/tally { Tally }
 import ../rules/trip { Trip }
 import ./playing { played }
 
@@ -31,20 +28,4 @@ pub fn Rigged.trip(self) -> Trip {
 
   steps.extend([:rig_more, :describe_pitch(0, Pitch { depth: @depth })])
   played(Trip("A drawn cave", @allowance), steps)
-}
-
-pub fn show_trip(tab: BrowserTab, trip: Trip) { tab.store(:unsent, "trip", json.encode(trip)) }
-
-pub fn open_trip(trip: Trip) -> BrowserTab {
-  tab = open_tab("/")
-  show_trip(tab, trip)
-  tab
-}
-
-// Each phone has storage of its own.
-pub fn open_tally(tally: Tally, phone: Str = "A") -> BrowserTab {
-  tab = open_tab("/", browser: phone)
-  tab.resize(390, 780)
-  tab.store(:unsent, "trip", json.encode(tally))
-  tab
 }

@@ -4,9 +4,9 @@ import ../rules/handover
 import ../rules/step { Step }
 import ../rules/tally { Tally }
 import ./days { plain_day_one }
-import ./drawn { open_tally }
+import ./phones { open_tally }
 import ./playing { continued }
-import ./thumbs { hold, tap }
+import ./thumbs { hold, offer_text, tap }
 
 pub table Held | label: Str {
   go_down      | "Go underground"
@@ -45,11 +45,7 @@ pub fn open_at(held: Held, is_small: Bool = false) -> BrowserTab {
       hold(tab, "Reopen the count")
       tap(tab, "Undo")
     }
-    :take_over => {
-      tap(tab, "Take over")
-      tab.paste("Or paste its text", handover.write(Tally(plain_day_one()).days()))
-      tap(tab, "Read the text")
-    }
+    :take_over => offer_text(tab, handover.write(Tally(plain_day_one()).days()))
     // The lock is over a sheet, which a touch outside it would close.
     :unlock => {
       tap(tab, "Lost or wrong?")

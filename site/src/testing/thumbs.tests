@@ -151,3 +151,14 @@ pub fn logbook_text(tab: BrowserTab, day: Str) -> Text? {
   for button in ["Back to the logbook", "Close"] { tap(tab, button) }
   tab.copied()
 }
+
+pub fn handed_over(tab: BrowserTab) -> Text {
+  for button in ["Hand over", "Copy as text", "Done"] { tap(tab, button) }
+  tab.copied() else panic("it was just copied")
+}
+
+pub fn offer_text(tab: BrowserTab, text: Str) {
+  tap(tab, "Take over")
+  tab.paste("Or paste its text", text)
+  tap(tab, "Read the text")
+}
