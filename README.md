@@ -240,7 +240,8 @@ with no signal, which then rigs a pitch as before with 40 ropes and 999 of each 
     stet prove
     stet release        # writes the site to site/dist
 
-In site/src, rules/ has the rules, with no vars or views. session.stet saves the tally and keeps
+In site/src, rules/ has the rules, with no vars or views, and claims/ has the claims about whole
+trips, which never run in the page. session.stet saves the tally and keeps
 Undo, screens/ has each stage, and parts/ has what they share. The tally is the trip and the earlier
 days, saved as one value so that they can't fall out of step. saved/ records its layout, and the
 handover's, so that a later version can't misread them.

@@ -1,12 +1,12 @@
 // All the rope and hardware on a trip, and where each piece of it is.
 import json { Json }
-import ./length { Allowance, Length, Metres, in_metres }
-import ./place { Place, Zone }
-import ./rope { Colour, Piece, Rope }
-import ./stocktake {
+import ../claims/stocktake {
   Thing, hardware_where, has_rope, is_real, listed_past_knots, piece_of, ropes_at, tenths_hung,
   tenths_past_knots, tenths_where, times_listed,
 }
+import ./length { Allowance, Length, Metres, in_metres }
+import ./place { Place, Zone }
+import ./rope { Colour, Piece, Rope }
 
 pub table Kind | one: Str    | many: Str    | title: Str {
   anchor       | "anchor"    | "anchors"    | "Anchors"

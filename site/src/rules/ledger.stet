@@ -1,7 +1,7 @@
 // The sums that the page shows under "It all adds up".
+import ../claims/stocktake { hardware_where, tenths_where }
 import ./gear { Gear, Kind }
 import ./length { Metres }
-import ./stocktake { hardware_where, tenths_where }
 
 pub data Balance<T> { went_down: T, in_bags: T, on_pitches: T, written_off: T }
 

@@ -2,9 +2,9 @@
 import bytes { Bytes }
 import codec
 import gzip
+import ../claims/stocktake { hardware_where, tenths_where }
 import ./gear { Kind }
 import ./length { Metres }
-import ./stocktake { hardware_where, tenths_where }
 import ./trip { Trip }
 
 // A logbook is saved again with every tap, so it keeps its days ready packed as one short text.

@@ -1,7 +1,7 @@
 // The largest figure on the screen: the deepest single drop that can still be rigged.
+import ../claims/stocktake { tenths_hung }
 import ./gear { Gear }
 import ./length { Allowance, Length, Metres }
-import ./stocktake { tenths_hung }
 
 // How far down one piece of rope reaches once its knots are tied.
 pub fn reach(length: Length, allowance: Allowance) -> Metres {

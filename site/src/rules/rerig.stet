@@ -1,9 +1,9 @@
 // Takes what a reminder names out of the bags, and puts it on a pitch.
+import ../claims/stocktake { Thing, ropes_at, tenths_where, times_named }
 import ./gear { Gear, Item, Kind }
 import ./place { Place }
 import ./rigging { Rigging, Strand }
 import ./rope { Piece }
-import ./stocktake { Thing, ropes_at, tenths_where, times_named }
 
 // Rigs each of the ropes, and makes each kind of hardware up to its number.
 pub fn put_back(edit gear: Gear, pitch: Size, rigging: Rigging) {

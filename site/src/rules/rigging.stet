@@ -1,9 +1,9 @@
 // What a pitch took to rig. It's only a reminder, so it's kept apart from the gear and its totals.
+import ../claims/stocktake { Thing, piece_of, ropes_at, times_named }
 import ./gear { Gear, Kind, PieceId }
 import ./length { Length }
 import ./place { Place }
 import ./rope { Colour, Piece, Rope }
-import ./stocktake { Thing, piece_of, ropes_at, times_named }
 
 pub data Strand { colour: Colour, length: Length }
 pub data Rigging { ropes: List<Strand>, anchors: Size, slings: Size, carabiners: Size }

@@ -1,9 +1,9 @@
 // One rope that went underground, and the pieces that it has been cut into.
 import bytes { Bytes }
 import json { Json }
+import ../claims/stocktake { Thing, pieces_at, ropes_at }
 import ./length { Length, Metres }
 import ./place { Place, Zone }
-import ./stocktake { Thing, pieces_at, ropes_at }
 
 pub table Colour | label: Str | paint: Literal {
   red            | "Red"      | "#ff6b5e"

@@ -1,6 +1,7 @@
 // One day's trip, from packing the bags to the closing summary.
 import bytes { Bytes }
 import json { Json }
+import ../claims/stocktake { has_rope, tenths_hung }
 import ./gear { Gear, Kind, PieceId }
 import ./length { Allowance, Metres }
 import ./place { Place }
@@ -9,7 +10,6 @@ import ./rerig
 import ./rigging { Rigging }
 import ./rope { Rope }
 import ./step { Pitch, Step }
-import ./stocktake { has_rope, tenths_hung }
 
 pub type Stage = packing | going_down | coming_out | closed
 pub Stage is Json

@@ -1,10 +1,10 @@
-// What tomorrow's team can rely on, from the closing summary until they're underground. Nothing
-// here runs in the page.
-import ./gear { Item }
-import ./place { Place }
-import ./step { Step }
+// Claims of what tomorrow's team can rely on, from the closing summary until they're underground.
+// The code is in rules/trip.stet, and each `next_morning` that it leads to.
+import ../rules/gear { Item }
+import ../rules/place { Place }
+import ../rules/step { Step }
+import ../rules/trip { Trip }
 import ./stocktake { Thing, items_at, number_at }
-import ./trip { Trip }
 
 pub proof fn the_next_day_is_in_the_same_cave(trip: Trip) {
   require trip.stage == :closed and trip.day < Int.max_value()

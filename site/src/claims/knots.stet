@@ -1,6 +1,7 @@
-// The deepest drop is true only if the allowance is still her own. Nothing here runs in the page.
-import ./step { Step }
-import ./trip { Trip }
+// Claims that the allowance for knots is still her own, or the deepest drop would be untrue. It's
+// set in rules/trip.stet, and taken off a rope in rules/reach.stet.
+import ../rules/step { Step }
+import ../rules/trip { Trip }
 
 pub proof fn the_allowance_is_the_one_that_she_last_set(trip: Trip, step: Step) {
   require trip.day < Int.max_value()

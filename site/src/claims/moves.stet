@@ -1,10 +1,11 @@
-// Which moves of gear are accepted, and just what each does. Nothing here runs in the page.
-import ./gear { Item, Kind, PieceId }
-import ./place { Place }
-import ./rope { Piece }
-import ./step { Step }
+// Claims of which moves of gear are accepted, and just what each does. The code is in
+// rules/trip.stet and rules/gear.stet.
+import ../rules/gear { Item, Kind, PieceId }
+import ../rules/place { Place }
+import ../rules/rope { Piece }
+import ../rules/step { Step }
+import ../rules/trip { Trip }
 import ./stocktake { Thing, number_at, piece_of, tenths_where }
-import ./trip { Trip }
 
 pub proof fn a_rope_in_the_bags_can_be_rigged(trip: Trip, id: PieceId, pitch: Size) {
   require trip.stage is :going_down | :coming_out and pitch < trip.pitches.size

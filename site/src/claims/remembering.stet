@@ -1,10 +1,11 @@
-// What a pitch remembers of its rigging, and when it says so. Nothing here runs in the page.
-import ./gear { Kind }
-import ./rigging { Strand }
-import ./step { Step }
+// Claims of what a pitch remembers of its rigging, and when it says so. The code is in
+// rules/rigging.stet.
+import ../rules/gear { Kind }
+import ../rules/rigging { Strand }
+import ../rules/step { Step }
+import ../rules/trip { Trip }
+import ../rules/words
 import ./stocktake { hardware_where, has_rope }
-import ./trip { Trip }
-import ./words
 
 spec fn is_roped(trip: Trip, pitch: Size) -> Bool {
   has_rope(trip.gear, :rigged(pitch)) or has_rope(trip.gear, :left(pitch))

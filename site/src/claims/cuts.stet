@@ -1,8 +1,9 @@
-// What cutting a rope, and undoing the cut, do to a whole trip. Nothing here runs in the page.
-import ./gear { PieceId }
-import ./length { Length }
+// Claims of what cutting a rope, and undoing the cut, do to a whole trip. The code is in
+// rules/rope.stet.
+import ../rules/gear { PieceId }
+import ../rules/length { Length }
+import ../rules/trip { Trip }
 import ./stocktake { piece_of }
-import ./trip { Trip }
 
 pub proof fn just_the_sensible_cuts_are_accepted(trip: Trip, id: PieceId, offcut: Length) {
   spec is_sensible =

@@ -1,7 +1,8 @@
-// When a trip can close, and what its summary can rely on. Nothing here runs in the page.
-import ./step { Pitch, Step }
+// Claims of when a trip can close, and what its summary can rely on. The code is in
+// rules/trip.stet.
+import ../rules/step { Pitch, Step }
+import ../rules/trip { Trip }
 import ./stocktake
-import ./trip { Trip }
 
 pub proof fn a_closed_trip_has_nothing_uncounted(trip: Trip) {
   require trip.stage == :closed

@@ -1,10 +1,10 @@
 // How the claims look at the gear. These read each item and each piece for themselves, and mustn't
-// share a helper with the code, or one slip would change both. Nothing here runs in the page.
-import ./gear { Gear, Item, Kind, Line, PieceId }
-import ./length { Allowance, Length }
-import ./place { Place }
-import ./rigging { Strand }
-import ./rope { Colour, Piece, Rope }
+// share a helper with the code, or one slip would change both.
+import ../rules/gear { Gear, Item, Kind, Line, PieceId }
+import ../rules/length { Allowance, Length }
+import ../rules/place { Place }
+import ../rules/rigging { Strand }
+import ../rules/rope { Colour, Piece, Rope }
 
 // All that a team can tell about a thing by looking at it.
 pub type Thing = hardware(kind: Kind) | rope(colour: Colour, length: Length)

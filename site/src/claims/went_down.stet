@@ -1,11 +1,11 @@
-// What went down is what was packed, and stays so for the whole trip. Nothing here runs in the
-// page.
-import ./gear { Kind }
-import ./length { Length }
-import ./rope { Colour }
-import ./step { PackedCount, Step }
+// Claims that what went down is what was packed, and stays so for the whole trip. The code is in
+// rules/trip.stet.
+import ../rules/gear { Kind }
+import ../rules/length { Length }
+import ../rules/rope { Colour }
+import ../rules/step { PackedCount, Step }
+import ../rules/trip { Trip }
 import ./stocktake { Thing, number_at }
-import ./trip { Trip }
 
 pub proof fn packing_a_rope_adds_just_that(
   trip: Trip,

@@ -1,12 +1,13 @@
-// When a pitch can be rigged as before, and just what that does. Nothing here runs in the page.
-import ./gear { Gear, Kind, PieceId }
-import ./place { Place }
-import ./rigging { Rigging }
-import ./rope { Piece }
+// Claims of when a pitch can be rigged as before, and just what that does. The code is in
+// rules/rerig.stet.
+import ../rules/gear { Gear, Kind, PieceId }
+import ../rules/place { Place }
+import ../rules/rigging { Rigging }
+import ../rules/rope { Piece }
+import ../rules/tally { Tally }
+import ../rules/trip { Trip }
+import ../rules/words
 import ./stocktake { Thing, has_rope, number_at, piece_of, ropes_at, times_named }
-import ./tally { Tally }
-import ./trip { Trip }
-import ./words
 
 spec fn number_named(rigging: Rigging, thing: Thing) -> Int {
   match thing {

@@ -1,12 +1,12 @@
-// What the logbook keeps, on this phone and on the one that takes over. Nothing here runs in the
-// page.
-import ./handover { Handover }
-import ./logbook { Logbook }
-import ./step { Step }
-import ./stocktake { Thing, number_at }
-import ./tally { Tally }
+// Claims of what the logbook keeps, on this phone and on the one that takes over. The code is in
+// rules/tally.stet and rules/logbook.stet.
+import ../rules/handover { Handover }
+import ../rules/logbook { Logbook }
+import ../rules/step { Step }
+import ../rules/tally { Tally }
+import ../rules/trip { Trip }
 import ./overnight
-import ./trip { Trip }
+import ./stocktake { Thing, number_at }
 
 // So all that's proved of a trip's steps holds of the steps that the page takes.
 pub proof fn a_step_is_taken_unless_it_would_change_a_closed_day(tally: Tally, step: Step) {
