@@ -171,11 +171,11 @@ can't change them too.
   the same if their summaries read the same (handover.stet). What a summary says is only tested.
 - **A pitch remembers what was on it** when a team headed out with rope on it, and only that or
   starting another cave changes what it remembers. It has a reminder just while it remembers
-  something and has no rope (remembering.stet).
+  something and has no rope (rigging.stet).
 - **Rigging as before puts back just what the pitch remembers.** It's accepted just when you're
   going down, the pitch has a reminder, and the bags hold all that the pitch still needs. It moves
   just that from the bags to the pitch, leaves you where you are, and changes no day in the logbook.
-  If the bags lack any of it, there's a reason to show (as_before.stet). That one Undo takes back
+  If the bags lack any of it, there's a reason to show (rig_as_before.stet). That one Undo takes back
   the hold, and that no stray tap does it, are only tested. After an Undo, one tap on Redo does put
   it back.
 

@@ -6,8 +6,8 @@ import ./gear { Gear, Kind, PieceId }
 import ./length { Allowance, Metres }
 import ./place { Place }
 import ./reach
-import ./rerig
-import ./rigging { Rigging }
+import ./rig_as_before
+import ./rigging as last_rigging { Rigging }
 import ./rope { Rope }
 import ./step { Pitch, Step }
 
@@ -122,7 +122,7 @@ pub fn Trip.allows(self, step: Step) -> Bool {
     :rig_as_before(pitch) => @stage == :going_down
       and pitch < @pitches.size
       and @reminder(pitch) is some(rigging)
-      and rigging.lacking(@gear, pitch).is_empty()
+      and rig_as_before.lacking(rigging, @gear, pitch).is_empty()
     :cut(id, offcut) => @is_underground()
       and @gear.ropes.get(id.rope) is some(rope)
       and rope.can_cut(id.piece, offcut)
@@ -177,8 +177,11 @@ pub fn Trip.apply(edit self, step: Step) -> Bool {
     :go_down => @stage = :going_down
     :move_item(kind, from, to) => @gear.move_item(kind, from, to)
     :move_line(id, to) => @gear.ropes[id.rope].move(id.piece, to)
-    :rig_as_before(pitch) =>
-      rerig.put_back(edit @gear, pitch, @last_rigging(pitch) else panic("it has a reminder"))
+    :rig_as_before(pitch) => rig_as_before.put_back(
+      edit @gear,
+      pitch,
+      @last_rigging(pitch) else panic("it has a reminder"),
+    )
     :cut(id, offcut) => @gear.ropes[id.rope].cut(id.piece, offcut)
     :undo_cut(rope) => @gear.ropes[rope].undo_cut()
     :add_pitch => @add_pitch()
@@ -222,6 +225,8 @@ fn Trip.head_out(edit self) {
   @is_last_pitch_new = false
   @at = @pitches.size - 1
   @stage = :coming_out
-  @riggings =
-    List.filled_by(@pitches.size, pitch => rigging.on_pitch(@gear, pitch) else @last_rigging(pitch))
+  @riggings = List.filled_by(
+    @pitches.size,
+    pitch => last_rigging.on_pitch(@gear, pitch) else @last_rigging(pitch),
+  )
 }

@@ -2,8 +2,8 @@
 import ./gear { Kind }
 import ./length { in_metres }
 import ./place { Place }
-import ./reach
-import ./rigging { Rigging }
+import ./rig_as_before
+import ./rigging as last_rigging { Rigging }
 import ./step { Pitch, Step }
 import ./trip { Trip }
 
@@ -70,7 +70,7 @@ pub fn reminder(trip: Trip, pitch: Size) -> Text? {
 
 // Why a pitch with a reminder can't be rigged as before.
 pub fn shortage(trip: Trip, pitch: Size) -> Text? {
-  lacking = (try trip.reminder(pitch)).lacking(trip.gear, pitch)
+  lacking = rig_as_before.lacking(try trip.reminder(pitch), trip.gear, pitch)
   if lacking.is_empty() { none } else { "Bags lack {listed(lacking)}" }
 }
 

@@ -1,5 +1,7 @@
 import test_tabs { css }
-import ../testing/thumbs { describe, hold, news, open_underground, set_depth, tap }
+import ../testing/days { day_one }
+import ../testing/phones { open_without_logbook }
+import ../testing/thumbs { describe, hold, news, open_underground, rig_rope, set_depth, tap }
 
 with test_tabs
 
@@ -42,4 +44,24 @@ test "only looking at the note leaves nothing to undo" {
   tap(tab, "P1: name and note")
   tap(tab, "Done")
   expect news(tab) == "Went underground"
+}
+
+test "the reminder is beside the sketch, and at the pitch until it has a rope" {
+  as_on_day_one = "Last rigged with Blue 55 m, 3 anchors, 2 slings"
+  tab = open_without_logbook(day_one())
+  hold(tab, "Pack for day 2")
+  expect tab.texts(css(".hanging"))[1] == "P2 (50 m) Nothing hanging {as_on_day_one}"
+  hold(tab, "Go underground")
+  expect tab.count(css(".reminder")) == 0
+  tap(tab, "Down to P2")
+  tab.resize(320, 568)
+  expect tab.texts(css(".reminder")) == [as_on_day_one]
+  (pick, details) = (tab.bounding_box("Pick a rope"), tab.bounding_box(css(".details")))
+  expect pick.y + pick.height <= details.y + details.height
+  rig_rope(tab, "Green 22 m")
+  expect tab.count(css(".reminder")) == 0
+  tap(tab, "Undo")
+  expect tab.count(css(".reminder")) == 1
+  hold(tab, "Head out")
+  expect tab.count(css(".reminder")) == 0
 }

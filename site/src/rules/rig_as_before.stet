@@ -1,13 +1,84 @@
-// Takes what a reminder names out of the bags, and puts it on a pitch.
-import ../claims/stocktake { Thing, ropes_at, tenths_where, times_named }
-import ./gear { Gear, Item, Kind }
+// "Rig as before": what the bags lack of a pitch's last rigging, and putting that back if they lack
+// nothing. `Trip.allows` says when it's offered, and screens/pitch_ropes.stet has its button.
+import ../claims/stocktake { Thing, piece_of, ropes_at, tenths_where, times_named }
+import ./gear { Gear, Item, Kind, PieceId }
 import ./place { Place }
-import ./rigging { Rigging, Strand }
-import ./rope { Piece }
+import ./rigging as last_rigging { Rigging, Strand }
+import ./rope { Piece, Rope }
+
+// What the bags would need as well, to rig a pitch with no rope like that again.
+pub fn lacking(rigging: Rigging, gear: Gear, pitch: Size) -> Rigging {
+  claim every thing: Thing {
+    times_named(result.ropes, thing)
+      == max(times_named(rigging.ropes, thing) - ropes_at(gear.ropes, thing, :bags), 0)
+  }
+
+  claim every kind: Kind {
+    result.count(kind)
+      == max(rigging.count(kind) - gear.count_on(kind, pitch) - gear.count(kind, :bags), 0)
+  }
+
+  claim result.ropes.is_empty() == every thing: Thing {
+    times_named(rigging.ropes, thing) <= ropes_at(gear.ropes, thing, :bags)
+  }
+
+  var ropes = List<Strand>()
+  for at, strand in rigging.ropes {
+    invariant every thing: Thing {
+      times_named(ropes, thing)
+        == max(times_named(rigging.ropes[..at], thing) - ropes_at(gear.ropes, thing, :bags), 0)
+    }
+
+    // A rope that's named twice takes two.
+    if rigging.ropes[..at].count(other => other == strand) >= count_in_bags(strand, gear) {
+      ropes.push(strand)
+    }
+  }
+
+  prove if ropes.first() is some(first) {
+    times_named(ropes, :rope(first.colour, first.length)) > 0
+  }
+
+  Rigging {
+    ropes,
+    anchors: hardware_lacking(rigging, :anchor, gear, pitch),
+    slings: hardware_lacking(rigging, :sling, gear, pitch),
+    carabiners: hardware_lacking(rigging, :carabiner, gear, pitch),
+  }
+}
+
+fn hardware_lacking(rigging: Rigging, kind: Kind, gear: Gear, pitch: Size) -> Size {
+  max(rigging.count(kind) - gear.count_on(kind, pitch) - gear.count(kind, :bags), 0)
+}
+
+fn count_in_bags(strand: Strand, gear: Gear) -> Int {
+  gear.ropes.sum(rope => rope.pieces.count(piece => is_bagged_as(strand, rope, piece)))
+}
+
+fn find_in_bags(strand: Strand, gear: Gear) -> PieceId? {
+  claim (result is none) == (ropes_at(gear.ropes, :rope(strand.colour, strand.length), :bags) == 0)
+  claim if result is some(id) {
+    piece_of(gear, id) is some(piece)
+      and (gear.ropes[id.rope].colour, piece.length, piece.place)
+        == (strand.colour, strand.length, Place.bags)
+  }
+
+  for rope_at, rope in gear.ropes {
+    for piece_at, piece in rope.pieces {
+      if is_bagged_as(strand, rope, piece) { return PieceId { rope: rope_at, piece: piece_at } }
+    }
+  }
+
+  none
+}
+
+fn is_bagged_as(strand: Strand, rope: Rope, piece: Piece) -> Bool {
+  piece.place == :bags and rope.colour == strand.colour and piece.length == strand.length
+}
 
 // Rigs each of the ropes, and makes each kind of hardware up to its number.
 pub fn put_back(edit gear: Gear, pitch: Size, rigging: Rigging) {
-  require rigging.lacking(gear, pitch).is_empty()
+  require lacking(rigging, gear, pitch).is_empty()
   claim never panics
 
   rig_ropes(edit gear, pitch, rigging.ropes)
@@ -43,7 +114,7 @@ fn rig_ropes(edit gear: Gear, pitch: Size, strands: [Strand]) {
 
     spec wanted = Thing.rope(strand.colour, strand.length)
     prove times_named(strands[..at], wanted) < times_named(strands, wanted)
-    id = strand.find_in_bags(gear) else panic("no rope is lacking")
+    id = find_in_bags(strand, gear) else panic("no rope is lacking")
     gear.ropes[id.rope].move(id.piece, :rigged(pitch))
   }
 }

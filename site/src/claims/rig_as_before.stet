@@ -1,8 +1,8 @@
 // Claims of when a pitch can be rigged as before, and just what that does. The code is in
-// rules/rerig.stet.
+// rules/rig_as_before.stet.
 import ../rules/gear { Gear, Kind, PieceId }
 import ../rules/place { Place }
-import ../rules/rigging { Rigging }
+import ../rules/rigging as last_rigging { Rigging }
 import ../rules/rope { Piece }
 import ../rules/tally { Tally }
 import ../rules/trip { Trip }

@@ -1,7 +1,7 @@
 // Claims of what a pitch remembers of its rigging, and when it says so. The code is in
 // rules/rigging.stet.
 import ../rules/gear { Kind }
-import ../rules/rigging { Strand }
+import ../rules/rigging as last_rigging { Strand }
 import ../rules/step { Step }
 import ../rules/trip { Trip }
 import ../rules/words
