@@ -6,10 +6,10 @@ import ../parts/topo { Topo }
 import ../rules/words { pitch_number }
 import ../session
 import ./bags { Bags }
-import ./counting { Counting, RopesToCount, WayOut }
+import ./coming_out { ComingOut, RopesToCount, WayOut }
+import ./going_down { GoingDown }
 import ./pitch_heading { PitchHeading, PitchNotes }
 import ./pitch_ropes { PitchRopes }
-import ./rigging { Rigging }
 
 table Pane | label: Str {
   pitch    | "Pitch"
@@ -53,7 +53,7 @@ view AtPitch(pitch: Size) {
     <PitchNotes pitch={pitch}/>
     if @is_going_down { <PitchRopes pitch={pitch}/> } else { <RopesToCount pitch={pitch}/> }
   </div>
-  if @is_going_down { <Rigging pitch={pitch}/> } else { <Counting pitch={pitch}/> }
+  if @is_going_down { <GoingDown pitch={pitch}/> } else { <ComingOut pitch={pitch}/> }
 }
 
 view Cave(on.choose) {

@@ -6,9 +6,9 @@ import ../rules/words { pitch_number }
 import ../session
 import ./corrections { Corrections }
 
-pub view Rigging(pitch: Size) {
+pub view GoingDown(pitch: Size) {
   <div class="across tallies">
-    for kind in Kind.all { <Tally kind={kind} pitch={pitch}/> }
+    for kind in Kind.all { <NumeralToRig kind={kind} pitch={pitch}/> }
   </div>
   <div class="actions">
     <Corrections pitch={pitch}/>
@@ -23,7 +23,7 @@ pub view Rigging(pitch: Size) {
   </div>
 }
 
-view Tally(kind: Kind, pitch: Size) {
+view NumeralToRig(kind: Kind, pitch: Size) {
   live rigged = session.trip.gear.count(kind, :rigged(pitch))
 
   // Some may be marked as staying, if she has started out and then turned back down.

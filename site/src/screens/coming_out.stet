@@ -8,9 +8,9 @@ import ../rules/words { pitch_number }
 import ../session
 import ./corrections { Corrections }
 
-pub view Counting(pitch: Size) {
+pub view ComingOut(pitch: Size) {
   <div class="across tallies">
-    for kind in Kind.all { <Tally kind={kind} pitch={pitch}/> }
+    for kind in Kind.all { <NumeralToCount kind={kind} pitch={pitch}/> }
   </div>
   <div class="actions">
     <Corrections pitch={pitch}/>
@@ -85,7 +85,7 @@ view RopeToCount(line: Line, pitch: Size) {
   </div>
 }
 
-view Tally(kind: Kind, pitch: Size) {
+view NumeralToCount(kind: Kind, pitch: Size) {
   live to_count = session.trip.gear.count(kind, :rigged(pitch))
   live staying = session.trip.gear.count(kind, :left(pitch))
 
