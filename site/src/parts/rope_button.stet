@@ -1,7 +1,5 @@
 import icons { Icon }
 import ../rules/gear { Line }
-import ../rules/length { in_metres }
-import ../rules/rope { Rope }
 import ../rules/words { whereabouts }
 import ../session
 import ./buttons { Button, StepButton }
@@ -33,11 +31,11 @@ view RopeSheet(line: Line, on.cut, on.close) {
   rope = session.trip.gear.ropes.get(line.id.rope) else return
 
   <Sheet title="{line.name()}, {whereabouts(line.place)}" on.close={on.close()}>
-    if rope.pieces.size > 1 {
+    if words.undoing_cut(rope) is some(outcome) {
       <StepButton step={:undo_cut(line.id.rope)} on.done={on.close()}>
         "Undo the last cut"
       </StepButton>
-      <p class="outcome">{undoing_cut(rope)}</p>
+      <p class="outcome">{outcome}</p>
     }
     if line.place != :written_off {
       <StepButton step={:move_line(line.id, :written_off)} on.done={on.close()}>
@@ -52,23 +50,4 @@ view RopeSheet(line: Line, on.cut, on.close) {
     }
     <Button class="primary" on.tap={on.close()}>"Close"</Button>
   </Sheet>
-}
-
-// What undoing a rope's last cut would do, or why it can't be done.
-fn undoing_cut(rope: Rope) -> Text {
-  offcut = rope.pieces[rope.pieces.size - 1]
-  kept = rope.pieces[offcut.cut_from]
-  if rope.can_undo_cut() {
-    both = "{in_metres(kept.length)} and {in_metres(offcut.length)}"
-    joined = in_metres(kept.length + offcut.length)
-    return "{both} become one {joined} rope, {whereabouts(kept.place)}."
-  }
-
-  about_kept = "{in_metres(kept.length)} piece is {whereabouts(kept.place)}"
-  about_offcut = "{in_metres(offcut.length)} offcut is {whereabouts(offcut.place)}"
-  match (kept.place, offcut.place) {
-    (:written_off, :bags) => "The {about_kept}. Bag it first."
-    (:written_off, _) => "The {about_kept}, and the {about_offcut}. Bag both first."
-    else => "The {about_offcut}. Bag it first."
-  }
 }

@@ -4,9 +4,9 @@ import ../claims/stocktake {
   Thing, hardware_where, has_rope, is_real, listed_past_knots, piece_of, ropes_at, tenths_hung,
   tenths_past_knots, tenths_where, times_listed,
 }
-import ./length { Allowance, Length, Metres, in_metres }
+import ./length { Allowance, Length, Metres }
 import ./place { Place, Zone }
-import ./rope { Colour, Piece, Rope }
+import ./rope { Colour, Piece, Rope, rope_name }
 
 pub table Kind | one: Str    | many: Str    | title: Str {
   anchor       | "anchor"    | "anchors"    | "Anchors"
@@ -21,10 +21,10 @@ pub Item is Json
 
 pub data PieceId { rope: Size, piece: Size }
 
-// A piece of rope as the rigger knows it, which is by its colour and its length.
+// A piece of rope as the page lists it.
 pub data Line { key id: PieceId, colour: Colour, length: Length, place: Place }
 
-pub fn Line.name(self) -> Text { "{@colour.label} {in_metres(@length)}" }
+pub fn Line.name(self) -> Text { rope_name(@colour, @length) }
 
 pub data Gear { ropes: List<Rope> = [], items: List<Item> = [] }
 pub Gear is Json

@@ -29,16 +29,16 @@ pub fn text(trip: Trip) -> Text {
 fn hanging(gear: Gear, pitch: Size) -> Text {
   ropes = gear.lines_on(pitch).map(line => line.name())
   hardware = words.hardware(kind => gear.count_on(kind, pitch))
-  if ropes.is_empty() and not hardware.is_empty() { return "no rope, {listed(hardware)}" }
-  listed(ropes + hardware)
+  if ropes.is_empty() and not hardware.is_empty() { return "no rope, {list_or_nothing(hardware)}" }
+  list_or_nothing(ropes + hardware)
 }
 
 fn contents(gear: Gear, place: Place) -> Text {
   ropes = gear.lines_at(place).map(line => line.name())
-  listed(ropes + words.hardware(kind => gear.count(kind, place)))
+  list_or_nothing(ropes + words.hardware(kind => gear.count(kind, place)))
 }
 
-fn listed(things: [Text]) -> Text {
+fn list_or_nothing(things: [Text]) -> Text {
   if things.is_empty() { "nothing" } else { things.join(", ") }
 }
 

@@ -2,7 +2,7 @@
 import bytes { Bytes }
 import json { Json }
 import ../claims/stocktake { Thing, pieces_at, ropes_at }
-import ./length { Length, Metres }
+import ./length { Length, Metres, in_metres }
 import ./place { Place, Zone }
 
 pub table Colour | label: Str | paint: Literal {
@@ -17,6 +17,9 @@ pub table Colour | label: Str | paint: Literal {
 }
 
 pub Colour is Json
+
+// A rigger knows a piece of rope by its colour and its length, as in "Blue 55 m".
+pub fn rope_name(colour: Colour, length: Length) -> Text { "{colour.label} {in_metres(length)}" }
 
 // `cut_from` is the position of the piece that this one was cut off. The first piece ignores it.
 pub data Piece { length: Length, place: Place, cut_from: Size = 0 }
@@ -82,11 +85,20 @@ pub fn Rope.cut(edit self, at: Size, offcut: Length) {
   @pieces.push(Piece { length: offcut, place: :bags, cut_from: at })
 }
 
+// The two pieces that a cut left, as they are now.
+pub data Cut { kept: Piece, offcut: Piece }
+
+pub fn Rope.last_cut(self) -> Cut? {
+  if @pieces.size == 1 { return none }
+
+  offcut = @pieces[@pieces.size - 1]
+  Cut { kept: @pieces[offcut.cut_from], offcut }
+}
+
 // An offcut that's hanging, or written off, can't be taken back without changing that count too.
 // And joining it to a piece that's written off would write off good rope.
 pub fn Rope.can_undo_cut(self) -> Bool {
-  offcut = @pieces[@pieces.size - 1]
-  @pieces.size > 1 and offcut.place == :bags and @pieces[offcut.cut_from].place != :written_off
+  @last_cut() is some(cut) and cut.offcut.place == :bags and cut.kept.place != :written_off
 }
 
 // Joins the latest offcut back on to the piece that it came from, wherever that is now.

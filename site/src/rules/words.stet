@@ -4,6 +4,7 @@ import ./length { in_metres }
 import ./place { Place }
 import ./rig_as_before
 import ./rigging as last_rigging { Rigging }
+import ./rope { Cut, Rope, rope_name }
 import ./step { Pitch, Step }
 import ./trip { Trip }
 
@@ -27,7 +28,7 @@ pub fn caption(trip: Trip, step: Step) -> Text {
   ropes = trip.gear.ropes
   match step {
     :name_cave(_) => "Cave renamed"
-    :pack_rope(colour, length) => "{colour.label} {in_metres(length)} packed"
+    :pack_rope(colour, length) => "{rope_name(colour, length)} packed"
     :unpack_rope(rope) => "{ropes[rope].colour.label} rope unpacked"
     :pack_hardware(kind, count) => "{count.with_noun(kind.one, kind.many)} packed"
     :set_allowance(allowance) => "{in_metres(allowance)} allowed for knots"
@@ -65,17 +66,17 @@ pub fn hardware(count: fn(Kind) -> Size) -> List<Text> {
 }
 
 pub fn reminder(trip: Trip, pitch: Size) -> Text? {
-  "Last rigged with {listed(try trip.reminder(pitch))}"
+  "Last rigged with {ropes_and_hardware(try trip.reminder(pitch))}"
 }
 
 // Why a pitch with a reminder can't be rigged as before.
 pub fn shortage(trip: Trip, pitch: Size) -> Text? {
   lacking = rig_as_before.lacking(try trip.reminder(pitch), trip.gear, pitch)
-  if lacking.is_empty() { none } else { "Bags lack {listed(lacking)}" }
+  if lacking.is_empty() { none } else { "Bags lack {ropes_and_hardware(lacking)}" }
 }
 
-fn listed(rigging: Rigging) -> Text {
-  ropes = rigging.ropes.map(rope => "{rope.colour.label} {in_metres(rope.length)}")
+fn ropes_and_hardware(rigging: Rigging) -> Text {
+  ropes = rigging.ropes.map(rope => rope_name(rope.colour, rope.length))
   (ropes + hardware(kind => rigging.count(kind))).join(", ")
 }
 
@@ -83,4 +84,22 @@ fn listed(rigging: Rigging) -> Text {
 pub fn warning(trip: Trip, pitch: Size) -> Text? {
   short = try trip.shortfall(pitch)
   "The rope may be {in_metres(short)} short."
+}
+
+// What undoing a rope's last cut would do, or why it can't be done. It's none if there's no cut.
+pub fn undoing_cut(rope: Rope) -> Text? {
+  Cut { kept, offcut } = try rope.last_cut()
+  if rope.can_undo_cut() {
+    both = "{in_metres(kept.length)} and {in_metres(offcut.length)}"
+    joined = in_metres(kept.length + offcut.length)
+    return "{both} become one {joined} rope, {whereabouts(kept.place)}."
+  }
+
+  about_kept = "{in_metres(kept.length)} piece is {whereabouts(kept.place)}"
+  about_offcut = "{in_metres(offcut.length)} offcut is {whereabouts(offcut.place)}"
+  match (kept.place, offcut.place) {
+    (:written_off, :bags) => "The {about_kept}. Bag it first."
+    (:written_off, _) => "The {about_kept}, and the {about_offcut}. Bag both first."
+    else => "The {about_offcut}. Bag it first."
+  }
 }

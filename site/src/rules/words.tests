@@ -36,3 +36,5 @@ test "each step of a trip is named for what it did" {
     expect trip.apply(step)
   }
 }
+
+expect undoing_cut(Rope(:red, 80.0)) is none

@@ -62,7 +62,7 @@ view Cave(on.choose) {
     on.choose()
   }
 
-  <h2 class="caption">"{session.trip.cave}, day {session.trip.day}"</h2>
+  <h2 class="caption">{words.day_title(session.trip)}</h2>
   <Topo trip={session.trip}>
     view beside(pitch) {
       <Button aria-label="Go to {pitch_number(pitch)}" on.tap={go_to(pitch)}>"Go"</Button>
