@@ -2,6 +2,7 @@
 // rules/trip.stet.
 import ../rules/step { Pitch, Step }
 import ../rules/trip { Trip }
+import ./day_number { has_a_tomorrow }
 import ./stocktake
 
 pub proof fn a_closed_trip_has_nothing_uncounted(trip: Trip) {
@@ -47,7 +48,7 @@ pub proof fn a_pitch_takes_the_details_that_she_gives_it(trip: Trip, pitch: Size
 pub proof fn a_pitch_keeps_its_details(trip: Trip, step: Step, pitch: Size) {
   require pitch < trip.pitches.size and trip.pitches[pitch] != Pitch {}
   require step != :change_cave and not (step is :describe_pitch(at, _) and at == pitch)
-  require trip.day < Int.max_value()
+  require has_a_tomorrow(trip)
   claim trip.after(step).pitches.get(pitch) == trip.pitches[pitch]
 }
 

@@ -5,12 +5,13 @@ import ../rules/logbook { Logbook }
 import ../rules/step { Step }
 import ../rules/tally { Tally }
 import ../rules/trip { Trip }
+import ./day_number { has_a_tomorrow }
 import ./overnight
 import ./stocktake { Thing, number_at }
 
 // So all that's proved of a trip's steps holds of the steps that the page takes.
 pub proof fn a_step_is_taken_unless_it_would_change_a_closed_day(tally: Tally, step: Step) {
-  require tally.trip().day < Int.max_value()
+  require has_a_tomorrow(tally.trip())
 
   spec is_barred = tally.trip().stage == :closed and step is not :reopen | :next_day
   claim tally.after(step).trip() == if is_barred { tally.trip() } else { tally.trip().after(step) }
@@ -28,7 +29,7 @@ pub proof fn reopening_takes_out_just_that_day(tally: Tally) {
 
 pub proof fn no_other_step_changes_the_logbook(tally: Tally, step: Step) {
   require step is not :close | :reopen or not tally.trip().allows(step)
-  require tally.trip().day < Int.max_value()
+  require has_a_tomorrow(tally.trip())
   claim tally.after(step).days() == tally.days()
 }
 

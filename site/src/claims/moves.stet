@@ -5,6 +5,7 @@ import ../rules/place { Place }
 import ../rules/rope { Piece }
 import ../rules/step { Step }
 import ../rules/trip { Trip }
+import ./day_number { has_a_tomorrow }
 import ./stocktake { Thing, number_at, piece_of, tenths_where }
 
 pub proof fn a_rope_in_the_bags_can_be_rigged(trip: Trip, id: PieceId, pitch: Size) {
@@ -152,7 +153,7 @@ pub proof fn the_other_steps_move_nothing(trip: Trip, step: Step) {
 }
 
 pub fn no_step_panics(edit trip: Trip, step: Step) {
-  require trip.day < Int.max_value()
+  proved require has_a_tomorrow(trip)
   claim never panics
 
   _ = trip.apply(step)

@@ -4,10 +4,11 @@ import ../rules/gear { Item }
 import ../rules/place { Place }
 import ../rules/step { Step }
 import ../rules/trip { Trip }
+import ./day_number { has_a_tomorrow }
 import ./stocktake { Thing, items_at, number_at }
 
 pub proof fn the_next_day_is_in_the_same_cave(trip: Trip) {
-  require trip.stage == :closed and trip.day < Int.max_value()
+  require trip.stage == :closed and has_a_tomorrow(trip)
 
   spec morning = trip.after(:next_day)
   claim morning.stage == :packing and morning.day == trip.day + 1
@@ -15,7 +16,7 @@ pub proof fn the_next_day_is_in_the_same_cave(trip: Trip) {
 }
 
 pub proof fn each_thing_is_where_it_was_left(trip: Trip, thing: Thing, pitch: Size) {
-  require trip.stage == :closed and trip.day < Int.max_value()
+  require trip.stage == :closed and has_a_tomorrow(trip)
 
   spec morning = trip.after(:next_day).gear
   claim number_at(morning, thing, :rigged(pitch)) == number_at(trip.gear, thing, :left(pitch))

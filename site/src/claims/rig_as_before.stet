@@ -7,7 +7,7 @@ import ../rules/rope { Piece }
 import ../rules/tally { Tally }
 import ../rules/trip { Trip }
 import ../rules/words
-import ./stocktake { Thing, has_rope, number_at, piece_of, ropes_at, times_named }
+import ./stocktake { Thing, is_roped, number_at, piece_of, ropes_at, times_named }
 
 spec fn number_named(rigging: Rigging, thing: Thing) -> Int {
   match thing {
@@ -23,9 +23,7 @@ spec fn number_on(trip: Trip, thing: Thing, pitch: Size) -> Int {
 }
 
 spec fn is_offered(trip: Trip, pitch: Size) -> Bool {
-  trip.stage == :going_down
-    and pitch < trip.pitches.size
-    and not (has_rope(trip.gear, :rigged(pitch)) or has_rope(trip.gear, :left(pitch)))
+  trip.stage == :going_down and pitch < trip.pitches.size and not is_roped(trip.gear, pitch)
 }
 
 pub proof fn it_is_allowed_just_if_the_bags_hold_the_rest(trip: Trip, pitch: Size) {
@@ -91,7 +89,7 @@ spec fn is_counted_alike(gear: Gear, thing: Thing, pitch: Size, place: Place) ->
     :hardware(kind) => number_at(gear, thing, place) == gear.count(kind, place)
       and hanging == gear.count_on(kind, pitch)
     :rope(_, _) => number_at(gear, thing, place) == ropes_at(gear.ropes, thing, place)
-      and (hanging == 0 or has_rope(gear, :rigged(pitch)) or has_rope(gear, :left(pitch)))
+      and (hanging == 0 or is_roped(gear, pitch))
   }
 }
 

@@ -5,14 +5,11 @@ import ../rules/rigging as last_rigging { Strand }
 import ../rules/step { Step }
 import ../rules/trip { Trip }
 import ../rules/words
-import ./stocktake { hardware_where, has_rope }
-
-spec fn is_roped(trip: Trip, pitch: Size) -> Bool {
-  has_rope(trip.gear, :rigged(pitch)) or has_rope(trip.gear, :left(pitch))
-}
+import ./day_number { has_a_tomorrow }
+import ./stocktake { hardware_where, is_roped }
 
 pub proof fn heading_out_remembers_a_roped_pitch(trip: Trip, pitch: Size, kind: Kind) {
-  require trip.stage == :going_down and is_roped(trip, pitch)
+  require trip.stage == :going_down and is_roped(trip.gear, pitch)
   claim trip.after(:head_out).last_rigging(pitch) is some(rigging)
     and rigging.ropes
       == trip.gear.lines_on(pitch).map(line => Strand { colour: line.colour, length: line.length })
@@ -21,8 +18,8 @@ pub proof fn heading_out_remembers_a_roped_pitch(trip: Trip, pitch: Size, kind: 
 }
 
 pub proof fn nothing_else_changes_what_a_pitch_remembers(trip: Trip, step: Step, pitch: Size) {
-  require step != :change_cave and not (step == :head_out and is_roped(trip, pitch))
-  require trip.day < Int.max_value() and pitch < trip.after(step).pitches.size
+  require step != :change_cave and not (step == :head_out and is_roped(trip.gear, pitch))
+  require has_a_tomorrow(trip) and pitch < trip.after(step).pitches.size
   claim trip.after(step).last_rigging(pitch) == trip.last_rigging(pitch)
 }
 
@@ -33,5 +30,5 @@ pub proof fn another_cave_remembers_nothing(trip: Trip, pitch: Size) {
 
 pub proof fn the_reminder_shows_just_while_there_is_no_rope(trip: Trip, pitch: Size) {
   claim (words.reminder(trip, pitch) is none)
-    == (is_roped(trip, pitch) or trip.last_rigging(pitch) is none)
+    == (is_roped(trip.gear, pitch) or trip.last_rigging(pitch) is none)
 }

@@ -61,6 +61,11 @@ pub spec fn has_rope(gear: Gear, place: Place) -> Bool {
   }
 }
 
+// Whether a pitch has rope, whether or not that's been marked as staying.
+pub spec fn is_roped(gear: Gear, pitch: Size) -> Bool {
+  has_rope(gear, :rigged(pitch)) or has_rope(gear, :left(pitch))
+}
+
 pub spec fn piece_of(gear: Gear, id: PieceId) -> Piece? {
   (try gear.ropes.get(id.rope)).pieces.get(id.piece)
 }

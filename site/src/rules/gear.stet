@@ -1,8 +1,8 @@
 // All the rope and hardware on a trip, and where each piece of it is.
 import json { Json }
 import ../claims/stocktake {
-  Thing, hardware_where, has_rope, is_real, listed_past_knots, piece_of, ropes_at, tenths_hung,
-  tenths_past_knots, tenths_where, times_listed,
+  Thing, hardware_where, has_rope, is_real, is_roped, listed_past_knots, piece_of, ropes_at,
+  tenths_hung, tenths_past_knots, tenths_where, times_listed,
 }
 import ./length { Allowance, Length, Metres }
 import ./place { Place, Zone }
@@ -92,7 +92,7 @@ pub fn Gear.lines_on(self, pitch: Size) -> List<Line> {
     times_listed(result, id) == Int(place == :rigged(pitch) or place == :left(pitch))
   }
 
-  claim result.is_empty() == not (has_rope(self, :rigged(pitch)) or has_rope(self, :left(pitch)))
+  claim result.is_empty() == not is_roped(self, pitch)
   claim every allowance: Allowance {
     listed_past_knots(result, allowance) == tenths_hung(self, pitch, allowance)
   }

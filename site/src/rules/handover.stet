@@ -20,6 +20,7 @@ pub table Refusal | advice: Str {
 // A logbook that has been read from a handover, and has a day to carry on from.
 pub type Handover { pub readonly logbook: Logbook }
   claim @logbook.days.size >= 1
+  // Taking over begins the next day, whose number mustn't overflow.
   claim every day in @logbook.days { 1 <= day.day < Int.max_value() }
 
 pub fn Handover.latest(self) -> read Trip { @logbook.days[@logbook.days.size - 1].value }

@@ -1,7 +1,7 @@
 // One day's trip, from packing the bags to the closing summary.
 import bytes { Bytes }
 import json { Json }
-import ../claims/stocktake { has_rope, tenths_hung }
+import ../claims/stocktake { is_roped, tenths_hung }
 import ./gear { Gear, Kind, PieceId }
 import ./length { Allowance, Metres }
 import ./place { Place }
@@ -49,9 +49,8 @@ pub fn Trip.is_counted(self, pitch: Size) -> Bool { @gear.has_nothing_at(:rigged
 
 // Whatever says that a pitch's rope is short has to go by this, so that they all agree.
 pub fn Trip.shortfall(self, pitch: Size) -> Metres? {
-  spec is_roped = has_rope(@gear, :rigged(pitch)) or has_rope(@gear, :left(pitch))
   spec hung = tenths_hung(@gear, pitch, @allowance)
-  claim if is_roped and @pitches[pitch].depth is some(depth) and hung < depth.units {
+  claim if is_roped(@gear, pitch) and @pitches[pitch].depth is some(depth) and hung < depth.units {
     result is some(short) and short.units == depth.units - hung
   } else {
     result is none
