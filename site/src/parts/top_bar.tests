@@ -88,13 +88,3 @@ fn tap_every_button(tab: BrowserTab, closed: Text?) {
 
   expect tab.count(css("dialog")) == max(sheets - 1, 0)
 }
-
-test "a long hold on Undo takes back one step, and its lift doesn't tap the padlock" {
-  tab = open_underground()
-  for button in ["Head out", "Close the trip"] { hold(tab, button) }
-  tab.finger_down("Undo", each(10.0, 80.0), 20.0)
-  wait(each(750ms, 3s))
-  tab.finger_up()
-  wait(1s)
-  expect news(tab) == "Undid: Trip closed" and not tab.is_visible("Unlock")
-}

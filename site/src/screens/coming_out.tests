@@ -1,4 +1,4 @@
-import test_tabs { css, wait }
+import test_tabs { css }
 import ../testing/thumbs {
   drop, hold, numerals, open_coming_out, open_with_offcuts, pitch_shown, ropes_here, tap,
 }
@@ -35,17 +35,6 @@ test "a pitch that was skipped has to be counted before the trip can close" {
   expect not tab.is_visible("Close the trip")
 }
 
-test "lifting the thumb from a hold doesn't tap the button that has taken its place" {
-  tab = open_coming_out()
-  tab.finger_down("Bag the rest", 20.0, 20.0)
-  wait(750ms)
-  tab.finger_up()
-  wait(1s)
-  expect (pitch_shown(tab), numerals(tab)) == ("P3", "0 0 0")
-  tab.tap("Up to P2")
-  expect pitch_shown(tab) == "P2"
-}
-
 test "a rope can be left by itself, and bagging the rest doesn't take it" {
   tab = open_coming_out()
   tap(tab, "Leave Blue 55 m")
@@ -60,14 +49,4 @@ test "two ropes on a pitch are counted one by one, and both show if she turns ba
   expect tab.texts(css(".rope-row")) == ["Blue 25 m Leave Bag", "Green 22 m Staying"]
   for button in ["Lost or wrong?", "Back to rigging"] { tap(tab, button) }
   expect ropes_here(tab) == ["Blue 25 m", "Green 22 m"]
-}
-
-test "a thumb that bounces as it lifts from a hold doesn't tap the next button either" {
-  tab = open_coming_out()
-  tab.finger_down("Bag the rest", 20.0, 20.0)
-  wait(750ms)
-  tab.finger_up()
-  wait(50ms)
-  tab.tap("Up to P2")
-  expect pitch_shown(tab) == "P3"
 }

@@ -27,12 +27,6 @@ test "the numeral stops when the bags run out" {
   expect tab.is_disabled("Rig one sling") and tab.is_visible("run out")
 }
 
-test "a thumb that bounces counts once" {
-  tab = open_underground()
-  tab.double_click("Rig one anchor")
-  expect numerals(tab) == "1 0 0"
-}
-
 test "Undo says what it took back, and returns to that pitch" {
   tab = open_underground()
   tap(tab, "Rig one anchor")

@@ -1,3 +1,6 @@
+// Taps, bounces, and the lift after a hold. hold.tests has holds that are let go or interrupted,
+// and keypad.tests has the warning of a tap that was ignored. site/test/mouse.mjs and reader.mjs
+// press as a mouse's other buttons and a screen reader do.
 import random
 import test_tabs { BrowserTab, css, open_tab, wait }
 import ../rules/tally { Tally }
@@ -6,10 +9,27 @@ import ../testing/held { Held, open_at }
 import ../testing/phones { open_tally, saved }
 import ../testing/playing { continued }
 import ../testing/thumbs {
-  hold, in_bags, news, numerals, open_underground, pitch_shown, ropes_here, tap, touch,
+  hold, in_bags, news, numerals, open_coming_out, open_underground, pitch_shown, ropes_here, tap,
+  touch,
 }
 
 with test_tabs
+
+test "a thumb that bounces counts once" {
+  tab = open_underground()
+  tab.double_click("Rig one anchor")
+  expect numerals(tab) == "1 0 0"
+}
+
+test "a tap that's ignored doesn't make the next one a bounce" {
+  tab = open_underground()
+  for _ in 0..3 {
+    tab.tap("Rig one anchor")
+    wait(130ms)
+  }
+
+  expect numerals(tab) == "2 0 0"
+}
 
 test "a bounce doesn't reach what the first tap has covered or uncovered" {
   tab = open_underground()
@@ -29,6 +49,52 @@ test "quick taps on two numerals both count, and so do quick key presses" {
   tab.click("Rig one carabiner")
   for _ in 0..2 { tab.press_in("Rig one sling", "enter") }
   expect numerals(tab) == "1 2 1"
+}
+
+test "a tap's bounce doesn't begin a hold on what the tap has uncovered" {
+  tab = open_tally(continued(Tally(plain_day_one()), [
+    :next_day, :go_down, :visit(1), :rig_as_before(1), :visit(0),
+  ]))
+  box = tab.bounding_box("Down to P2")
+  (x, y) = (box.x + 20.0, box.y + 20.0)
+  touch(tab, x, y)
+  wait(90ms)
+  touch(tab, x, y, time: 900ms)
+  expect pitch_shown(tab) == "P2"
+  wait(250ms)
+  touch(tab, x, y, time: 900ms)
+  expect pitch_shown(tab) == "P3"
+}
+
+test "lifting the thumb from a hold doesn't tap the button that has taken its place" {
+  tab = open_coming_out()
+  tab.finger_down("Bag the rest", 20.0, 20.0)
+  wait(750ms)
+  tab.finger_up()
+  wait(1s)
+  expect (pitch_shown(tab), numerals(tab)) == ("P3", "0 0 0")
+  tab.tap("Up to P2")
+  expect pitch_shown(tab) == "P2"
+}
+
+test "a long hold on Undo takes back one step, and its lift doesn't tap the padlock" {
+  tab = open_underground()
+  for button in ["Head out", "Close the trip"] { hold(tab, button) }
+  tab.finger_down("Undo", each(10.0, 80.0), 20.0)
+  wait(each(750ms, 3s))
+  tab.finger_up()
+  wait(1s)
+  expect news(tab) == "Undid: Trip closed" and not tab.is_visible("Unlock")
+}
+
+test "a thumb that bounces as it lifts from a hold doesn't tap the next button either" {
+  tab = open_coming_out()
+  tab.finger_down("Bag the rest", 20.0, 20.0)
+  wait(750ms)
+  tab.finger_up()
+  wait(50ms)
+  tab.tap("Up to P2")
+  expect pitch_shown(tab) == "P3"
 }
 
 test "whatever a hold uncovers, and however late the thumb lifts, a bounce there does nothing" {
@@ -157,30 +223,4 @@ test "a second finger on the glass doesn't hide the thumb's lift" {
   wait(90ms)
   touch(tab, 301.0, 744.0)
   expect tab.texts(css("[aria-selected=true]")) == ["Pitch"]
-}
-
-test "a tap's bounce doesn't begin a hold on what the tap has uncovered" {
-  tab = open_tally(continued(Tally(plain_day_one()), [
-    :next_day, :go_down, :visit(1), :rig_as_before(1), :visit(0),
-  ]))
-  box = tab.bounding_box("Down to P2")
-  (x, y) = (box.x + 20.0, box.y + 20.0)
-  touch(tab, x, y)
-  wait(90ms)
-  touch(tab, x, y, time: 900ms)
-  expect pitch_shown(tab) == "P2"
-  wait(250ms)
-  touch(tab, x, y, time: 900ms)
-  expect pitch_shown(tab) == "P3"
-}
-
-// site/test/mouse.mjs holds each of a mouse's buttons, which a page test can't.
-test "a tap that's ignored doesn't make the next one a bounce" {
-  tab = open_underground()
-  for _ in 0..3 {
-    tab.tap("Rig one anchor")
-    wait(130ms)
-  }
-
-  expect numerals(tab) == "2 0 0"
 }
