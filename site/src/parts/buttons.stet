@@ -3,17 +3,8 @@ import ../rules/step { Step }
 import ../session
 import ./presses
 
-fn accepts(event: PointerEvent) -> Bool {
-  is_from_keyboard = event.click_count == 0
-  if is_from_keyboard { return true }
-  if presses.is_bounce(event) { return false }
-
-  presses.note_tap(event)
-  true
-}
-
 pub view Button(on.tap, children: view(), ...button) {
-  <button type="button" on.click={if accepts(event) { on.tap() }} ...>
+  <button type="button" on.click={if presses.accept_tap(event) { on.tap() }} ...>
     children()
   </button>
 }

@@ -1,9 +1,7 @@
 import widgets/dialog
 import ../rules/step { Step }
 import ../session
-import ./presses
-
-const hold_time = 700ms
+import ./presses { hold_time }
 
 // A button for a large step, which has to be held down. A keyboard or a screen reader can't hold
 // it, so they're asked to confirm instead.
@@ -18,7 +16,7 @@ pub view HoldButton(label: Str, is_primary: Bool = false, disabled: Bool = false
 
     @was_let_go = false
     await sleep(hold_time)
-    presses.ignore_lift()
+    presses.note_end_of_hold()
     await on.hold()
     @is_held = false
   }
@@ -37,10 +35,6 @@ pub view HoldButton(label: Str, is_primary: Bool = false, disabled: Bool = false
     (@is_held, @is_asking) = (false, false)
   }
 
-  fn take_hold(event: PointerEvent) {
-    if event.button == 0 and not disabled and not presses.is_bounce(event) { @is_held = true }
-  }
-
   fn let_go() {
     if @is_held { @was_let_go = true }
     @is_held = false
@@ -54,8 +48,8 @@ pub view HoldButton(label: Str, is_primary: Bool = false, disabled: Bool = false
     style.--hold-time="{hold_time.ms()}ms"
     aria-label={label}
     disabled={disabled}
-    on.pointerdown={take_hold(event)}
-    on.pointermove={if not is_inside(event) { let_go() }}
+    on.pointerdown={if not disabled and presses.begins_hold(event) { @is_held = true }}
+    on.pointermove={if presses.has_slid_off(event) { let_go() }}
     on.pointerup={let_go()}
     on.pointercancel={let_go()}
     on.contextmenu={event.prevent_default()}
@@ -66,10 +60,6 @@ pub view HoldButton(label: Str, is_primary: Bool = false, disabled: Bool = false
       if @was_let_go { "hold it longer" } else { "hold" }
     </small>
   </button>
-}
-
-fn is_inside(event: PointerEvent) -> Bool {
-  0.0 <= event.x <= event.width and 0.0 <= event.y <= event.height
 }
 
 pub view HoldStep(label: Str, step: Step, is_primary: Bool = false) {

@@ -24,7 +24,7 @@ pub view KeypadSheet(
   // dropping a bounce, even Stet's own, which lets nothing hear the click.
   fn note_release(event: PointerEvent) {
     is_on_key = not event.target_is_self
-    if is_on_key and event.button == 0 and not presses.is_lift() { @is_tap_ignored = true }
+    if is_on_key and presses.is_meant_as_tap(event) { @is_tap_ignored = true }
   }
 
   fn finish() {

@@ -15,6 +15,14 @@ import ../testing/thumbs {
 
 with test_tabs
 
+test "only a touch that's both soon and near is a bounce" {
+  first = Touch { x: 100.0, y: 100.0, ms: 1000.0 }
+  expect Touch { x: 90.0, y: 120.0, ms: 1199.0 }.is_soon_and_near(first)
+  expect not Touch { x: 100.0, y: 100.0, ms: 1200.0 }.is_soon_and_near(first)
+  expect not Touch { x: 40.0, y: 100.0, ms: 1050.0 }.is_soon_and_near(first)
+  expect not Touch { x: 100.0, y: 160.0, ms: 1050.0 }.is_soon_and_near(first)
+}
+
 test "a thumb that bounces counts once" {
   tab = open_underground()
   tab.double_click("Rig one anchor")
@@ -162,25 +170,31 @@ test "a bounce after Go underground leaves her at the pitch" {
 type Percent = Int where 0 <= it <= 100
 type Gap = Int where 0 <= it < 200
 
-data Bounce { across: Percent, down: Percent, is_lift_late: Bool, gap_ms: Gap, does_rest: Bool }
+data SecondTouch {
+  across: Percent,
+  down: Percent,
+  is_lift_late: Bool,
+  gap_ms: Gap,
+  does_rest: Bool,
+}
 
 // A button's corners are rounded, so the very corner of its box isn't on it.
 fn along(size: F64, part: Percent) -> F64 { 5.0 + (size - 10.0) * F64(part) / 100.0 }
 
-fn expect_only_the_hold_counts(held: Held, is_small: Bool, bounce: Bounce) {
+fn expect_only_the_hold_counts(held: Held, is_small: Bool, second: SecondTouch) {
   tab = open_at(held, is_small: is_small)
   box = tab.bounding_box(held.label)
-  (x, y) = (along(box.width, bounce.across), along(box.height, bounce.down))
+  (x, y) = (along(box.width, second.across), along(box.height, second.down))
   before = tab.screen()
   tab.finger_down(held.label, x, y)
   wait(750ms)
   after = (tab.screen(), saved(tab))
   expect after.0 != before
 
-  if bounce.is_lift_late { wait(1s) }
+  if second.is_lift_late { wait(1s) }
   tab.finger_up()
-  wait(Duration.from_ms(bounce.gap_ms))
-  touch(tab, box.x + x, box.y + y, time: if bounce.does_rest { 900ms } else { 40ms })
+  wait(Duration.from_ms(second.gap_ms))
+  touch(tab, box.x + x, box.y + y, time: if second.does_rest { 900ms } else { 40ms })
   wait(250ms)
   expect (tab.screen(), saved(tab)) == after
 }
@@ -190,11 +204,11 @@ test "after any held button, neither the lift nor a bounce changes anything" {
   (held, is_small) = (each(Held.all), each(true, false))
 
   // The first lands within the fifth of a second but lifts after it. The second lasts for a hold.
-  bounce = each(
-    Bounce { across: 30, down: 100, is_lift_late: false, gap_ms: 190, does_rest: false },
-    Bounce { across: 70, down: 50, is_lift_late: true, gap_ms: 90, does_rest: true },
+  second = each(
+    SecondTouch { across: 30, down: 100, is_lift_late: false, gap_ms: 190, does_rest: false },
+    SecondTouch { across: 70, down: 50, is_lift_late: true, gap_ms: 90, does_rest: true },
   )
-  expect_only_the_hold_counts(held, is_small, bounce)
+  expect_only_the_hold_counts(held, is_small, second)
 }
 
 // A run takes over two seconds in Chromium, so this draws its own few cases.
@@ -202,7 +216,7 @@ test "nor does a bounce at any point or time" {
   set_time_limit(10m)
   (held, is_small) = (each(Held.all), each(true, false))
   var dice = random.new(u64(Int(held) * 2 + if is_small { 1 } else { 0 }))
-  bounce = Bounce {
+  second = SecondTouch {
     across: dice.below(101),
     down: dice.below(101),
     is_lift_late: dice.below(2) == 0,
@@ -210,7 +224,7 @@ test "nor does a bounce at any point or time" {
     does_rest: dice.below(2) == 0,
   }
 
-  expect_only_the_hold_counts(held, is_small, bounce)
+  expect_only_the_hold_counts(held, is_small, second)
 }
 
 test "a second finger on the glass doesn't hide the thumb's lift" {

@@ -8,7 +8,6 @@ pub view Sheet(title: Str, on.close, children: view(), ...div) {
   // Escape and Back would reach it under the lock. What's been typed is kept by its caller.
   if session.is_locked { return }
 
-  // A pointerdown doesn't leave a dialog, so PressGuard wouldn't hear of it.
   <dialog.Sheet
     side={:bottom}
     class="panel"
