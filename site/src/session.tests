@@ -70,3 +70,16 @@ test "one Undo takes back all that was typed in a sheet, and nothing else" {
   for button in ["Done", "Redo", field.opener] { tap(tab, button) }
   expect tab.value(field.label) == "Wet in rain"
 }
+
+test "a note that the lock interrupts still takes one Undo" {
+  tab = open_sheet_with(:note)
+  tab.type(Field.note.label, "Loose")
+  tab.hide()
+  tab.show()
+  hold(tab, "Unlock")
+  tab.type(Field.note.label, "Loose flake")
+  tap(tab, "Done")
+  expect tab.texts(css(".note")) == ["Loose flake"]
+  tap(tab, "Undo")
+  expect tab.count(css(".note")) == 0
+}

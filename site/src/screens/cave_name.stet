@@ -1,6 +1,6 @@
 import icons { Icon }
 import ../parts/buttons { Button }
-import ../parts/sheet { Sheet }
+import ../parts/typing_sheet { TypingSheet }
 import ../rules/step { Step }
 import ../session
 
@@ -17,18 +17,12 @@ pub view CaveName() {
 view NameSheet(on.close) {
   var old_name = session.trip.cave
   var name = session.trip.cave
-  var is_recorded = false
 
-  fn save() {
-    kept = if @name.is_blank() { @old_name } else { @name.trim() }
-    step = Step.name_cave(kept)
-    if @is_recorded { session.amend(step) } else { @is_recorded = session.record(step) }
-  }
-
-  <Sheet title="Which cave?" on.close={on.close()}>
-    <form on.input={save()} on.submit={on.close()}>
-      <input aria-label="Cave" maxlength="60" value={edit @name}/>
-      <Button class="primary" on.tap={on.close()}>"Done"</Button>
-    </form>
-  </Sheet>
+  <TypingSheet
+    title="Which cave?"
+    step={() => Step.name_cave(if @name.is_blank() { @old_name } else { @name.trim() })}
+    on.close={on.close()}
+  >
+    <input aria-label="Cave" maxlength="60" value={edit @name}/>
+  </TypingSheet>
 }

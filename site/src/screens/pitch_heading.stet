@@ -2,7 +2,7 @@
 import icons { Icon }
 import ../parts/buttons { Button }
 import ../parts/keypad { KeypadSheet }
-import ../parts/sheet { Sheet }
+import ../parts/typing_sheet { TypingSheet }
 import ../parts/unbroken { Unbroken }
 import ../rules/entry
 import ../rules/length { in_metres }
@@ -61,21 +61,17 @@ pub view PitchNotes(pitch: Size) {
 view NoteSheet(pitch: Size, details: Pitch, on.close) {
   var name = details.name
   var note = details.note
-  var is_recorded = false
 
-  fn save() {
-    described = Pitch { ..details, name: @name.trim(), note: @note.trim() }
-    step = Step.describe_pitch(pitch, described)
-    if @is_recorded { session.amend(step) } else { @is_recorded = session.record(step) }
-  }
+  fn described() -> Pitch { Pitch { ..details, name: @name.trim(), note: @note.trim() } }
 
-  <Sheet title="About {pitch_number(pitch)}" on.close={on.close()}>
-    <form on.input={save()} on.submit={on.close()}>
-      <label>"Name" <input maxlength="40" value={edit @name}/></label>
-      <label>"Note for tomorrow's team" <textarea value={edit @note}></textarea></label>
-      <Button class="primary" on.tap={on.close()}>"Done"</Button>
-    </form>
-  </Sheet>
+  <TypingSheet
+    title="About {pitch_number(pitch)}"
+    step={() => Step.describe_pitch(pitch, described())}
+    on.close={on.close()}
+  >
+    <label>"Name" <input maxlength="40" value={edit @name}/></label>
+    <label>"Note for tomorrow's team" <textarea value={edit @note}></textarea></label>
+  </TypingSheet>
 }
 
 view DepthSheet(pitch: Size, details: Pitch, on.close) {

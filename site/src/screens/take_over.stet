@@ -30,8 +30,8 @@ view ReadSheet(on.read: Handover, on.close) {
   var pasted = ""
   var refusal: Refusal? = none
 
-  fn read_text(message: Str) {
-    offer = handover.read_message(message) catch why {
+  fn offer_or_refuse(read: fn() -> Handover fails Refusal) {
+    offer = read() catch why {
       @refusal = why
       return
     }
@@ -39,21 +39,14 @@ view ReadSheet(on.read: Handover, on.close) {
     on.read(offer)
   }
 
+  fn read_text(message: Str) { offer_or_refuse(() => handover.read_message(message)) }
+
   action read_file(file: File) {
     restart if running
 
     @refusal = none
-    contents = await Files.read_bytes(file) else {
-      @refusal = :not_a_handover
-      return
-    }
-
-    offer = handover.read_file(contents) catch why {
-      @refusal = why
-      return
-    }
-
-    on.read(offer)
+    contents = await Files.read_bytes(file)
+    offer_or_refuse(() => handover.read_file(contents else fail Refusal.not_a_handover))
   }
 
   <Sheet title="Take over" on.close={on.close()}>
