@@ -15,9 +15,11 @@ pub proof fn a_rope_in_the_bags_can_be_rigged(trip: Trip, id: PieceId, pitch: Si
 }
 
 pub proof fn hardware_can_be_rigged_just_if_it_is_in_the_bags(trip: Trip, kind: Kind, pitch: Size) {
-  require trip.stage is :going_down | :coming_out and pitch < trip.pitches.size
+  require trip.stage is :going_down | :coming_out
+
+  spec is_in_the_bags = any item in trip.gear.items { item.kind == kind and item.place == :bags }
   claim trip.allows(:move_item(kind, :bags, :rigged(pitch)))
-    == any item in trip.gear.items { item.kind == kind and item.place == :bags }
+    == (is_in_the_bags and pitch < trip.pitches.size)
 }
 
 // So the cave can go on for as long as the gear does.

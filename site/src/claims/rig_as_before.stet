@@ -35,10 +35,13 @@ pub proof fn it_is_allowed_just_if_the_bags_hold_the_rest(trip: Trip, pitch: Siz
           <= number_on(trip, thing, pitch) + number_at(trip.gear, thing, :bags)
       })
 
+  // The claim counts by the stocktake and `lacking` by the gear's own counts, so show that they
+  // agree.
   prove every thing: Thing { is_counted_alike(trip.gear, thing, pitch, :bags) } by {
     both_ways_of_counting_agree(trip.gear, thing, pitch, :bags)
   }
 
+  // A refusal for lack of hardware names a kind, and the prover doesn't think to try it as a thing.
   prove every kind: Kind { is_counted_alike(trip.gear, :hardware(kind), pitch, :bags) }
 }
 
@@ -61,6 +64,7 @@ pub proof fn each_thing_is_made_up_from_the_bags(
     == number_at(trip.gear, thing, place)
       + if place == :rigged(pitch) { moved } else if place == :bags { -moved } else { 0 }
 
+  // `put_back` says what moved by the gear's own counts, so they have to agree before and after.
   both_ways_of_counting_agree(trip.gear, thing, pitch, place)
   both_ways_of_counting_agree(trip.after(:rig_as_before(pitch)).gear, thing, pitch, place)
 }
@@ -83,6 +87,7 @@ pub proof fn it_changes_no_day_in_the_logbook(tally: Tally, pitch: Size) {
   claim tally.after(:rig_as_before(pitch)).days() == tally.days()
 }
 
+// Whether the stocktake gives the same numbers for a thing as the counts that the code goes by.
 spec fn is_counted_alike(gear: Gear, thing: Thing, pitch: Size, place: Place) -> Bool {
   hanging = number_at(gear, thing, :rigged(pitch)) + number_at(gear, thing, :left(pitch))
   match thing {

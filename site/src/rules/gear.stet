@@ -136,13 +136,10 @@ pub fn Gear.move_item(edit self, kind: Kind, from: Place, to: Place) {
   @items[at].place = to
 }
 
+// A proof can't see through these loops, so all that's proved of "Bag the rest" and "Leave the
+// rest" goes by these claims.
 pub fn Gear.move_all(edit self, from: Place, to: Place) {
-  claim from == to or @has_nothing_at(from)
-  claim every kind: Kind { @total(kind) == old @total(kind) }
-  claim @total_metres() == old @total_metres()
-  claim from is :bags | :written_off
-    or tenths_where(self, place => place is :rigged(_) | :left(_))
-      <= tenths_where(old self, place => place is :rigged(_) | :left(_))
+  // What was at `from` is now at `to`, and nothing else has changed.
   claim @items
     == (old @items).map(item => if item.place == from { Item { ..item, place: to } } else { item })
   claim @ropes.size == old @ropes.size
@@ -154,6 +151,12 @@ pub fn Gear.move_all(edit self, from: Place, to: Place) {
       piece
     })
   }
+
+  // Emptying a pitch hangs no more rope. That follows from the above, but
+  // `each_metre_that_is_hung_comes_out_of_the_bags` isn't proved without it.
+  claim from is :bags | :written_off
+    or tenths_where(self, place => place is :rigged(_) | :left(_))
+      <= tenths_where(old self, place => place is :rigged(_) | :left(_))
 
   for edit item in @items {
     if item.place == from { item.place = to }
@@ -178,21 +181,20 @@ pub fn Gear.only_bags(self) -> Gear {
   }
 }
 
-// What the next day's team starts with, which is everything that wasn't written off.
+// What the next day's team starts with, which is everything that wasn't written off. A proof can't
+// see through these loops, so `each_thing_is_where_it_was_left` goes by these claims.
 pub fn Gear.next_morning(self) -> Gear {
-  claim every kind: Kind { result.count_in(kind, :bags) == @count_in(kind, :bags) }
-  claim every kind: Kind { result.count_in(kind, :pitches) == @count_in(kind, :pitches) }
-  claim every kind: Kind { result.count_in(kind, :written_off) == 0 }
-  claim result.metres_in(:bags) == @metres_in(:bags)
-  claim result.metres_in(:pitches) == @metres_in(:pitches)
-  claim result.metres_in(:written_off) == 0.0
+  // Each piece of hardware that's kept goes where `Place.next_morning` says.
   claim result.items
     == @items.filter_map(item => Item { ..item, place: try item.place.next_morning() })
+
+  // The bags have the same ropes, and those that were written off are gone.
   claim every thing: Thing {
     ropes_at(result.ropes, thing, :bags) == ropes_at(@ropes, thing, :bags)
       and ropes_at(result.ropes, thing, :written_off) == 0
   }
 
+  // Each pitch has the same ropes, and none is marked as staying any more.
   claim every thing: Thing {
     every pitch: Size {
       hanging = ropes_at(@ropes, thing, :rigged(pitch)) + ropes_at(@ropes, thing, :left(pitch))
@@ -201,17 +203,18 @@ pub fn Gear.next_morning(self) -> Gear {
     }
   }
 
+  // These follow from the first claim, but without them `Trip.apply` isn't proved to hang only what
+  // comes out of the bags.
+  claim every kind: Kind { result.count_in(kind, :bags) == @count_in(kind, :bags) }
+  claim every kind: Kind { result.count_in(kind, :pitches) == @count_in(kind, :pitches) }
+
   var items = List<Item>()
   for item in @items {
     if item.place.next_morning() is some(place) { items.push(Item { ..item, place }) }
   }
 
   var ropes = List<Rope>()
-  for rope in @ropes {
-    invariant ropes.sum(kept => kept.tenths_in(:written_off)) == 0
-
-    ropes.append(rope.next_morning())
-  }
+  for rope in @ropes { ropes.append(rope.next_morning()) }
 
   Gear { ropes, items }
 }

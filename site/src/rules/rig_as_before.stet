@@ -35,6 +35,8 @@ pub fn lacking(rigging: Rigging, gear: Gear, pitch: Size) -> Rigging {
     }
   }
 
+  // For the last claim: if any rope is lacking, the first of them is a thing that the bags are
+  // short of. The prover doesn't find that example for itself.
   prove if ropes.first() is some(first) {
     times_named(ropes, :rope(first.colour, first.length)) > 0
   }
@@ -87,6 +89,8 @@ pub fn put_back(edit gear: Gear, pitch: Size, rigging: Rigging) {
   make_up(edit gear, pitch, :carabiner, rigging.carabiners)
 }
 
+// A proof can't see through a loop, so this and `make_up` each claim all that the proofs about a
+// whole trip need: just what moved, and that every total is as it was.
 fn rig_ropes(edit gear: Gear, pitch: Size, strands: [Strand]) {
   proved require every thing: Thing {
     times_named(strands, thing) <= ropes_at(gear.ropes, thing, :bags)
@@ -112,6 +116,7 @@ fn rig_ropes(edit gear: Gear, pitch: Size, strands: [Strand]) {
       }
     }
 
+    // This rope is named once more than it's been rigged, so the bags still have one.
     spec wanted = Thing.rope(strand.colour, strand.length)
     prove times_named(strands[..at], wanted) < times_named(strands, wanted)
     id = find_in_bags(strand, gear) else panic("no rope is lacking")

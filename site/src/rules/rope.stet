@@ -1,4 +1,5 @@
-// One rope that went underground, and the pieces that it has been cut into.
+// One rope that went underground, and the pieces that it has been cut into. What's proved of a
+// cut, and of undoing it, is in claims/cuts.stet.
 import bytes { Bytes }
 import json { Json }
 import ../claims/stocktake { Thing, pieces_at, ropes_at }
@@ -50,6 +51,7 @@ pub fn Rope.move(edit self, at: Size, to: Place) {
 }
 
 pub fn Rope.move_all(edit self, from: Place, to: Place) {
+  // `Gear.move_all` leans on this, and claims it of each rope.
   claim @pieces == (old @pieces).map(piece => if piece.place == from {
     Piece { ..piece, place: to }
   } else {
@@ -74,12 +76,6 @@ pub fn Rope.can_cut(self, at: Size, offcut: Length) -> Bool {
 // The piece stays where it is, and what's cut off it goes into the bags.
 pub fn Rope.cut(edit self, at: Size, offcut: Length) {
   require @can_cut(at, offcut)
-  spec before = old @pieces
-  claim @pieces.size == before.size + 1
-  claim @pieces[at].length + @pieces[before.size].length == before[at].length
-  claim @pieces[at].place == before[at].place
-  claim @pieces[before.size] == Piece { length: offcut, place: :bags, cut_from: at }
-  claim every other in 0..before.size { other == at or @pieces[other] == before[other] }
 
   @pieces[at].length -= offcut
   @pieces.push(Piece { length: offcut, place: :bags, cut_from: at })
@@ -104,10 +100,6 @@ pub fn Rope.can_undo_cut(self) -> Bool {
 // Joins the latest offcut back on to the piece that it came from, wherever that is now.
 pub fn Rope.undo_cut(edit self) {
   require @can_undo_cut()
-  spec before = old @pieces
-  spec joined = before[before.size - 1].cut_from
-  claim @pieces.size == before.size - 1 and @pieces[joined].place == before[joined].place
-  claim every other in 0..@pieces.size { other == joined or @pieces[other] == before[other] }
 
   offcut = @pieces.remove(@pieces.size - 1)
   @pieces[offcut.cut_from].length += offcut.length
@@ -115,9 +107,7 @@ pub fn Rope.undo_cut(edit self) {
 
 // To the next day's team, each piece that wasn't written off is a rope in its own right.
 pub fn Rope.next_morning(self) -> List<Rope> {
-  claim result.sum(rope => rope.tenths_in(:bags)) == @tenths_in(:bags)
-  claim result.sum(rope => rope.tenths_in(:pitches)) == @tenths_in(:pitches)
-  claim result.sum(rope => rope.tenths_in(:written_off)) == 0
+  // `Gear.next_morning` adds these two claims up over all the ropes.
   claim every thing: Thing {
     ropes_at(result, thing, :bags) == pieces_at(self, thing, :bags)
       and ropes_at(result, thing, :written_off) == 0
@@ -131,6 +121,7 @@ pub fn Rope.next_morning(self) -> List<Rope> {
     }
   }
 
+  // Two places become one on each pitch, and it takes the lemma below to add up their counts.
   spec ropes =
     @pieces.filter_map(piece => Rope(@colour, piece.length, try piece.place.next_morning()))
   prove every thing: Thing {

@@ -2,7 +2,7 @@
 import bytes { Bytes }
 import json { Json }
 import ../claims/stocktake { is_roped, tenths_hung }
-import ./gear { Gear, Kind, PieceId }
+import ./gear { Gear, Kind }
 import ./length { Allowance, Metres }
 import ./place { Place }
 import ./reach
@@ -105,11 +105,6 @@ fn Trip.allows_move(self, from: Place, to: Place) -> Bool {
 }
 
 pub fn Trip.allows(self, step: Step) -> Bool {
-  // Whatever the bags do hold can be rigged.
-  claim if @is_underground() and step is :move_item(kind, :bags, :rigged(pitch)) {
-    result == (@gear.count(kind, :bags) > 0 and pitch < @pitches.size)
-  }
-
   match step {
     :name_cave(_) | :pack_rope(_, _) | :pack_hardware(_, _) => @stage == :packing
     :change_cave | :go_down => @stage == :packing
@@ -152,16 +147,6 @@ pub fn Trip.apply(edit self, step: Step) -> Bool {
   claim every kind: Kind {
     gained = @gear.count_in(kind, :pitches) - old @gear.count_in(kind, :pitches)
     gained <= 0 or gained == old @gear.count_in(kind, :bags) - @gear.count_in(kind, :bags)
-  }
-
-  // A piece of rope that's on a pitch was there already, or else it was in the bags.
-  claim if old @is_underground() {
-    every id: PieceId {
-      if @gear.line(id) is some(now) and now.place.pitch() is some(pitch) {
-        (old @gear).line(id) is some(before)
-          and (before.place == :bags or before.place.pitch() == pitch)
-      }
-    }
   }
 
   if not @allows(step) { return false }
