@@ -1,252 +1,240 @@
 # Rope Left in the Bags
 
-A phone tally of the rope and hardware that a caving team rigs on the way down, counted back into
-the bags on the way out. Its largest figure is the deepest single drop that you can still rig: your
-longest rope in the bags, less your own allowance for knots.
+This page is a phone tally of the rope and hardware that a caving team rigs on the way down, and
+counts back into the bags on the way out. It tells a rigger what she has left without emptying the
+bags, and tells tomorrow's team what's hanging where. Its largest figure is the deepest single drop
+that she can still rig: the longest rope in the bags, less her own allowance for knots.
 
-It has no server. It saves on the phone, and once the packing says "Ready for no signal" it opens
-again without one. It's written in Stet, whose pages are experimental, and has been tried only in
-desktop Chromium at a phone's size. It counts what you tell it, so still knot the end of the rope.
+It has no server, saves on the phone, and works with no signal. **It counts what you tell it, so
+still knot the end of the rope.**
 
-## Using it
+## Running it
 
-1. **Pack.** Change the sample cave and kit to match yours, and hold *Go underground*.
-2. **Go down.** Tap a big numeral for each anchor, sling or carabiner that goes on the pitch. Pick
-   its rope, and note any length that you cut off, which goes in the bags. A pitch can also have a
-   name, a depth and a note, and words are saved as you type them. Once it has anything at all, you
-   can hold *Next pitch*.
-3. **Come out.** The pitches come deepest first. Bag each thing, or leave it in place.
-4. **Close.** The summary sketches what's hanging where, and can be copied or saved as text. The
-   next day starts with the bags that came out and the rigging that stayed. That rigging counts as
-   having gone down, and has to be counted again on the way out. It's listed below the packing.
-5. **Hand over,** if tomorrow's team has its own phone.
+The page is written in Stet, and needs Node 22.15 or later. Its tests need Chromium too.
 
-*Bags* lists your ropes and the totals, and *Cave* shows every pitch. *Lost or wrong?* writes
-hardware off, or mends a miscount. Tap a rope to write it off or to undo its last cut.
+    stet run --watch     # serves the page, and prints its address
+    stet release         # writes the site to site/dist, for any host of static files
+    stet prove           # proves the claims
+    stet test --scripts  # runs the tests, and then the scripts on the built site
 
-In 320 by 568 or more, a pitch's numerals and the buttons beneath them stay in sight. That's the
-room that the page gets, inside the browser's bars, with text of the usual size. A pitch's note and
-its ropes scroll if they need more room, and a glow shows that there's more. Coming out, the strip
-of pitches is one row, which slides along with you.
+## An example trip
 
-At the pitch, a note's lines run together, though the summary's text keeps them apart.
+Large steps have to be held for about a second, and their buttons say "hold".
 
-If the phone's storage is full, the tally goes on, but a reload would lose the latest changes. A
-dark red notice says so until a save works, at the top of the page, of each sheet and of the lock.
-It covers no button, and can't be dismissed.
+1. **Pack.** A first visit has a sample cave and kit, which you can change to match yours. Its
+   longest rope is Red 80 m and it allows 3 m for knots, so the drop is **77 m**. Hold
+   *Go underground*.
+2. **Rig the first pitch.** Tap *Pick a rope* and then *Red 80 m*, and the drop falls to **52 m**.
+   Tap *Cut*, type 60, and tap *Note the cut*. P1 now has Red 20 m, and the offcut in the bags makes
+   the drop **57 m**. Tap the numeral under *Anchors* twice, without hurrying.
+3. **Rig the second.** Hold *Next pitch*. Tap *Pick a rope*, *Blue 55 m* and the numeral under
+   *Slings*.
+4. **Come out.** Hold *Head out*. At P2, hold *Bag the rest*. Tap *Up to P1*, and hold
+   *Leave the rest*.
+5. **Close.** Hold *Close the trip*. The summary sketches the cave, and says "20 m of rope is
+   hanging in the cave. There's none on P2." *Copy as text* and *Save as a file* both give this:
 
-### With no signal
+```
+Cold Kettle Pot, day 1
 
-The browser takes a few seconds to keep the page on a first visit. Until it has, the packing says
-"Not yet ready for no signal", and it says so again if the browser throws that copy away. Over plain
-HTTP, or in a browser that can't keep pages, it's never ready. You can go underground either way.
-**A private window forgets the page and the tally when it's closed,** and the page can't tell.
+Hanging in the cave
+P1: Red 20 m, 2 anchors
+P2: nothing
+  Last rigged with Blue 55 m, 1 sling
 
-### The logbook
+In the bags: Red 60 m, Blue 55 m, Yellow 40 m, Green 22 m, 22 anchors, 8 slings, 30 carabiners
+Written off: nothing
+Deepest drop from the bags: 57 m, allowing 3 m for knots
+```
 
-Closing a trip enters that day, and reopening the count takes it out until it's closed again. Undo
-and Redo keep it in step, and it lasts through reloads and starting another cave. *Logbook*, on the
-packing and the summary, lists the days, latest first, with what was written off over them all. Each
-opens its summary as it was closed, to read, copy or save. A tally from before there was a logbook
-still opens, and if it's closed, that's the first day.
+Underground, *Bags* lists your ropes and the totals, and *Cave* shows every pitch. *Lost or wrong?*
+writes hardware off, or mends a miscount. Tap a rope to write it off or to undo its last cut.
 
-A pitch remembers the ropes and hardware that were on it when a team last headed out with rope on
-it. While it has no rope, it says "Last rigged with Blue 55 m, 3 anchors, 2 slings": at the pitch
-going down, beside the sketch, and in the summary's text. That counts in no total.
+## The rules that must always hold
 
-### Rigging as before
+These are **proved** for every trip and every step. A step is one change to the tally, such as
+rigging an anchor. Undo, Redo and Take over aren't steps, since they replace the whole tally.
 
-Going down, a pitch with that reminder offers *Rig as before* beside *Pick a rope*. Holding it rigs
-the ropes that the reminder names, which are known by their colour and length, and makes each kind
-of hardware up to the reminder's number. Any extra stays on. You stay at that pitch, and can change
-any of it as usual. One Undo takes back all that the hold did and nothing else, a stray tap never
-does it, and it changes no day in the logbook.
+1. **It all adds up.** The rope and each kind of hardware in the bags, on the pitches and written
+   off are counted truly, and come to what went down. That's what was packed or already hanging,
+   and once you're underground, no step changes it until the next day begins.
+2. **A cut makes two pieces that equal the original,** puts the offcut in the bags, and changes no
+   other gear. Underground, any cut is accepted that leaves rope on both sides, unless that rope is
+   written off. A rope's pieces always add up to the rope that was packed.
+3. **Undoing a cut restores that one rope.** Underground, a rope's latest cut can be undone just
+   when its offcut is in the bags and the other piece isn't written off. The two are joined
+   wherever that other piece is, and no other gear changes, so no hanging rope is shortened or
+   taken down. Done at once, it gives back exactly the trip as it was.
+4. **Nothing is rigged that the bags don't hold.** Gear gets on to a pitch only from the bags, and
+   underground, whatever they do hold can be rigged. A move takes just the gear that it names.
+   Underground, only a move changes how much rope is written off, and that rope stays so until you
+   bag it.
+5. **The deepest drop is true.** One piece in the bags covers both it and the knots, and none
+   reaches further. If none is longer than the knots, it's 0. The allowance is the one that you
+   last set, on another day or in another cave too.
+6. **A pitch is short by just what its ropes lack.** It's short just when it has a depth and some
+   rope, and those ropes, end to end and each less its knots, come to less than that depth.
+7. **A trip can't close with anything uncounted,** and on the way out it can as soon as all is
+   counted. The way out starts at the deepest pitch, and the next to count is the deepest that
+   needs it. Whatever is rigged can be bagged, left or written off.
+8. **No gear is on a pitch that doesn't exist.** A pitch keeps its name, depth and note until you
+   change them or start another cave. Once it's listed on the way out, only starting another cave
+   removes it. Going down, a last pitch that's rigged can always be followed by another.
+9. **The list for a pitch or the bags is whole.** It has each rope that's there once, with its true
+   colour and length, and no other. Its counts of hardware are right too.
+10. **Tomorrow's team finds each thing where it was left,** on its pitch or in the bags, and what
+    was written off is gone. What's hanging has to be counted again on the way out. Packing changes
+    only the bags, and starting another cave keeps just the bags.
+11. **A later day never changes an earlier one in the logbook.** Closing adds just that trip,
+    reopening takes out just that one, and no other step changes the logbook. A closed trip can
+    only be reopened or followed by the next day. The total written off is the sum of the days'.
+12. **Taking over brings just what was handed over,** in place of this phone's logbook and tally.
+    It goes to the packing after the handover's latest day, with that day's cave, pitches and gear,
+    and this phone's allowance. The days named as lost are just this phone's closed days that the
+    handover lacks, where two days are the same if their summaries read the same. A logbook that's
+    turned into text, to save or to send, reads back as the same days.
+13. **A pitch remembers what was on it** when a team last headed out with rope on it, until you
+    start another cave. It has a reminder, "Last rigged with…", just while it remembers something
+    and has no rope.
+14. **Rigging as before is all or nothing.** It's accepted just when you're going down, the pitch
+    has a reminder, and the bags hold all that it still needs. If they don't, there's a reason to
+    show. It rigs a rope of the same colour and length for each one that's named, and makes each
+    kind of hardware up to its number, counting any that's rigged or staying. Any extra stays on,
+    nothing else moves, and you stay at that pitch.
 
-**It's all or nothing.** If the bags lack any of it, the button can't be held, and says what they
-lack. Rig that pitch by hand.
+## The other rules
 
-### Handing over
+### Rigging
 
-Once there's a closed day, *Hand over*, on the summary and in the logbook, gives the whole logbook
-as a file or as text for a message. It changes nothing, and leaves out any packing since the last
-close. Neither phone needs a signal.
+- Underground, the allowance can be changed, but the kit can't unless you undo back to the packing.
+- A pitch's name, depth and note are optional, and words are saved as you type them. *Next pitch*
+  needs the pitch to have one of those or some gear, and heading out forgets a new pitch that has
+  none.
+- If a cut can't be undone, its sheet says which piece to bag first. The next day, each piece is a
+  rope of its own.
+- A short rope is flagged and not refused, since a depth is often a guess. The list to pick from
+  judges each rope together with any on the pitch, and says "4 m short" or "reaches 89 m in all".
+- The sketch draws a pitch's ropes one below the other as they're listed, with a mark at each
+  change. They end at the floor, or well above it if they're flagged. It isn't to scale.
+- A reminder shows at the pitch going down, beside the sketch and in the summary's text, and counts
+  in no total. Heading out again after *Back to rigging* counts as heading out, and rope that's
+  rigged only on the way out isn't remembered.
+- *Rig as before* is a large step, beside *Pick a rope*. One Undo takes back just what it did, or
+  you can change any of it as usual. When it can't be held, it says what the bags lack, and you rig
+  by hand.
 
-*Take over*, on the packing and the summary, reads that file or text. It shows the latest day and
-what's hanging, and names each closed day on this phone that would be lost. Holding it replaces the
-logbook and the tally, and goes to the next day's packing. The allowance for knots stays this
-phone's own, and one Undo puts everything back.
+### The logbook and handing over
 
-**Two teams' days aren't merged.** If both have closed a day since they last shared a logbook, the
-phone that takes over loses its own, so copy or save those first.
-
-Added spaces or line breaks, and words before or after a handover, do no harm. Its file can be in
-UTF-8, an older encoding such as Windows-1252, or UTF-16 with a byte-order mark. One that's cut
-short, altered or doesn't add up is refused, and so is anything else. A handover that's refused or
-cancelled changes nothing.
-
-One day with the sample kit hands over in about 400 characters. **Sixty days of 30 pitches, 40 ropes
-and 300 pieces of hardware take about 58,000 characters (58 KB),** with a line's note on each pitch
-and everything moved every day. Some messaging apps cut a text that long, so send the file. With
-that logbook, a tap underground takes 5 or 6 ms on a desktop, against 5 ms with one day.
+- What's already in the cave is listed below the packing.
+- *Logbook*, on the packing and the summary, lists the closed days, latest first, with all that was
+  written off. Each opens its summary as it was closed, to read, copy or save. Undo and Redo keep
+  the logbook in step.
+- Once there's a closed day, *Hand over*, on the summary and in the logbook, gives the whole logbook
+  as a file or as text. It changes nothing, and leaves out any packing since the last close.
+- *Take over*, on the packing and the summary, reads that file or text, and first shows the latest
+  day, what's hanging and the days that would be lost. You then hold *Take it over*, and one Undo
+  puts everything back. Neither phone needs a signal.
+- Spaces, line breaks or words around a handover do no harm, and nor does pasting it twice. Its file
+  can be in UTF-8, an older encoding such as Windows-1252, or UTF-16 with a byte-order mark.
+- Anything else is refused, such as a handover that's cut short, altered or doesn't add up, two that
+  differ, or a whole one followed by one cut short. Refusing or cancelling changes nothing.
 
 ### Stray taps
 
-- The large steps have to be held. From a keyboard or a screen reader, they ask instead. Locking or
-  leaving the page calls either off.
-- **A screen reader is known by a click that has no pressure and isn't a finger's or a pen's.** So a
-  mouse that reports no pressure is asked too, and can still hold. A screen reader that passes for a
-  finger isn't asked, and has to use its own gesture for holding.
-- A tap can count as a hold if the page freezes under it.
-- No tap changes a closed trip. On the summary, Undo and Redo are large steps too. It doesn't lock,
-  and copying it, saving it or handing it over takes just a tap.
-- A second tap in the same spot within a fifth of a second is ignored, and begins no hold. After a
-  hold, a touch that lands that soon where the thumb lifted does nothing, whatever is there by then.
-- **A bounce can't be told from quick typing,** so 22 that's typed within a fifth of a second gives
-  2. Whenever a keypad ignores a tap on a key, it says "A quick second tap was ignored", until it
-  next takes a key.
-- Underground, the screen locks when the phone sleeps or you leave the page, and by its padlock.
-  Locked, it still shows the drop and the hardware in the bags. The lock outlasts a reload, but
-  **a browser that was closed may open unlocked.**
-- Each change is named at the top, and Undo goes back 300 of them. A reload, or a change in another
-  tab, keeps the tally but empties Undo. A cut can still be undone from its rope.
-- If a tab has missed another tab's changes, its next press only brings it up to date, and says so.
+- A keyboard or a screen reader is asked to confirm a large step, in place of holding it. Locking
+  or leaving the page calls off a hold or a question.
+- A second tap in the same spot within a fifth of a second is a bounce, which is ignored and begins
+  no hold. After a hold, a touch that lands that soon where the thumb lifted does nothing, whatever
+  is there by then.
+- Each change is named at the top, and Undo goes back 300 of them. Undo and Redo take just a tap,
+  even for a step that was held, except on the summary, where they're large steps.
+- No tap changes a closed trip. The summary doesn't lock, and a tap copies, saves or hands it over.
+- Underground, the screen locks by its padlock, or when the phone sleeps or you leave the page. The
+  lock outlasts a reload, and still shows the drop and the hardware in the bags.
 
-## The rules that it keeps
+### Saving
 
-These are **proved** of the code in site/src/rules, for every trip and every step. A step is one
-change to the tally, such as rigging an anchor or closing the trip. **Undo, Redo and Take over
-aren't steps.** They replace the whole tally, so they can change the gear, the pitches and the
-logbook in ways that no step can.
+- A reload, or a change in another tab, keeps the tally and the logbook but empties Undo. A cut can
+  still be undone from its rope. If a tab has missed another's changes, its next press only brings
+  it up to date, and says so.
+- If the phone's storage is full, the tally goes on, but a reload would lose the latest changes. A
+  dark red notice says so until a save works, at the top of the page, of each sheet and of the lock.
+  It covers no button, and can't be dismissed.
+- Each trip in a saved tally or a handover is **checked as it's read**. Its ropes' pieces have to
+  add up, its gear has to be on pitches that exist, and if it's closed, all has to be counted. A
+  logbook's days have to be closed. If a tally fails, the page says that it couldn't be read.
+- A tally that was saved without a logbook still opens, and if it's closed, that's the first day.
+- The packing says "Ready for no signal" while the browser has a copy of the page, which takes a few
+  seconds on a first visit. Otherwise it says "Not yet ready for no signal", and you can still go
+  underground.
 
-The claims count the gear for themselves (stocktake.stet), so a slip in the code's own counting
-can't change them too.
-
-- **It all adds up.** For rope and for each kind of hardware, the figures for the bags, the pitches
-  and what's written off each count just what's there, and they come to what went down
-  (ledger.stet). That's what was packed or already hanging, and no step changes it until the trip
-  has closed and the next day begins (went_down.stet, trip.stet).
-- **A cut makes two pieces that equal the original,** and changes no other gear. Underground, any
-  cut is accepted that leaves rope on both sides, unless that rope is written off (cuts.stet). A
-  rope's pieces always add up to the rope that was packed (rope.stet).
-- **Undoing a cut restores that one rope.** Done at once, it gives back exactly the trip as it was.
-  Done later, it changes no hardware, no other rope, and no piece but the two that it joins. It
-  never shortens a hanging rope or takes one off its pitch. Underground, a rope's latest cut can be
-  undone just when its offcut is in the bags and the other piece isn't written off (cuts.stet).
-  Undoing it never changes how much rope is written off, and nor does any step underground but a
-  move (moves.stet).
-- **Nothing is rigged that the bags don't hold.** Hardware or a piece of rope gets on to a pitch
-  only from the bags, and underground, whatever they do hold can be rigged. A move takes just the
-  gear that it names. Each metre that the pitches gain comes out of the bags, and rope that's
-  written off stays so until you bag it (moves.stet).
-- **The deepest drop is true.** One piece in the bags covers both it and the knots, and none reaches
-  further. If none is longer than the knots, it's 0 (reach.stet). The allowance is always the one
-  that you last set, on another day or in another cave too (knots.stet).
-- **A pitch is short by just what its ropes lack.** It's short just when it has a depth and some
-  rope, and those ropes, end to end and each less its knots, come to less than that depth
-  (reach.stet, trip.stet). The sketch is told to end them at the floor unless they're short
-  (sketch.stet). That it draws them so, and that the list to pick from agrees, is only tested.
-- **A trip can't close with anything uncounted,** and on the way out it can as soon as all is
-  counted. Until then, the next pitch to count is the deepest that needs it (closing.stet). Whatever
-  is rigged can be bagged, left or written off on the way out (moves.stet). Heading out takes you to
-  the deepest pitch, and no step moves a closed trip's gear but starting the next day
-  (closing.stet).
-- **No gear is on a pitch that doesn't exist,** and a pitch keeps the name, depth and note that you
-  give it until you change them or start another cave. If a pitch is listed on the way out, only
-  starting another cave removes it, even once it's stripped bare (closing.stet). Going down, a last
-  pitch that's rigged can always be followed by another (moves.stet).
-- **Tomorrow's team finds each thing where it was left.** Each pitch and the bags have the same
-  hardware, and ropes of the same colours and lengths, and what was written off is gone. Packing
-  changes only the bags, and starting another cave keeps just the bags (overnight.stet).
-- **The list for a pitch or the bags is whole.** It has each rope that's there once, with its true
-  colour and length, and no other. The counts of hardware are right too (gear.stet).
-- **A later day never changes an earlier one in the logbook.** Closing adds just that trip,
-  reopening takes out just that one, and no other step changes the logbook, or a trip that's closed
-  (keeping.stet). The total written off is the sum of its days' (logbook.stet).
-- **Taking over brings just what was handed over,** in place of this phone's own logbook and
-  packing. The logbook has just the handover's days. The next morning has the latest day's cave and
-  pitches, the same gear on each pitch and in the bags, and this phone's allowance. A logbook that's
-  turned into text, to save or to send, reads back as the same days (keeping.stet). Finding that
-  text in a message, and refusing a damaged one, is only tested.
-- **The days named as lost are just this phone's closed days that the handover lacks.** Two days are
-  the same if their summaries read the same (handover.stet). What a summary says is only tested.
-- **A pitch remembers what was on it** when a team headed out with rope on it, and only that or
-  starting another cave changes what it remembers. It has a reminder just while it remembers
-  something and has no rope (rigging.stet).
-- **Rigging as before puts back just what the pitch remembers.** It's accepted just when you're
-  going down, the pitch has a reminder, and the bags hold all that the pitch still needs. It moves
-  just that from the bags to the pitch, leaves you where you are, and changes no day in the logbook.
-  If the bags lack any of it, there's a reason to show (rig_as_before.stet). That one Undo takes back
-  the hold, and that no stray tap does it, are only tested. After an Undo, one tap on Redo does put
-  it back.
-
-**The proofs stop** at those values and lists. They say nothing of the views and the text that are
-made from them, or of Undo and Redo. Changing a trip by a step, and working out the deepest drop,
-can't crash unless the day's number overflows. That isn't proved of saving, or of anything else.
-
-A saved trip is **checked as it's read**. If a rope's pieces don't add up, or gear is on a pitch
-that doesn't exist, or it's closed with something uncounted, the page says that it couldn't be read.
-Each day in a logbook or a handover is checked in the same way, and has to be closed.
-A tally that can't be read is warned of only until the next change, and the page can't get it back.
-
-The rest is **only tested**: that a refused or cancelled handover changes nothing, that each button
-takes the step that it names, all that the screens and the summary show, each change's caption,
-which stage may follow which, the keypad, Undo and Redo, the guards against stray taps, that no tap
-changes a closed trip, what fits a small phone, saving, being ready for no signal, a file's
-encoding, and two tabs at once. Random trips of three days are compared with a plain notebook in
-model.tests. On random pitches, the list to pick from and the sketch are each compared with the
-warning of a short rope.
-
-site/test/offline.mjs opens the built site in Chromium, restarts that with a stalled signal and then
-with none, kills it three seconds after a change, and finishes the trip. A real loss of power hasn't
-been tried. site/test/ready.mjs stalls or takes away each thing that the page needs with no signal,
-and compares what the packing says with whether it then opens. site/test/reader.mjs presses each
-held button through Chromium's accessibility tree. A real screen reader hasn't been tried.
-site/test/expedition.mjs saves the sixty large days, times a tap, and hands them to a second browser
-with no signal, which then rigs a pitch as before with 40 ropes and 999 of each kind of hardware.
-
-## Where the brief was silent
+## Limits
 
 - Lengths are in tenths of a metre, up to 999.9 m.
-- A rope's cuts are undone latest first, and the joined rope is wherever the piece that it was cut
-  from is now. That's refused while the offcut hangs or either piece is written off, since it would
-  change that count too, and the sheet says which to bag first. The next day, each piece is a rope
-  of its own.
-- The kit can't be changed underground, except by undoing back to the packing. The allowance can.
-- Heading out forgets a pitch that you've just begun, if it has no gear, name, depth or note.
-- A rope that seems too short for its pitch is flagged and not refused, since a depth is often a
-  guess.
-- The ropes on a pitch hang end to end, and each loses the allowance for knots. **Ropes side by side
-  aren't allowed for,** so two short ones hung that way may not be flagged.
-- The list to pick from judges each rope together with any that's rigged or staying on the pitch. It
-  says "4 m short" if rigging it would leave that warning, and otherwise "reaches 89 m in all".
-- The sketch draws a pitch's ropes one below the other, as they're listed, with a mark at each
-  change. They end at the floor unless they're flagged, and then well above it. It isn't to scale.
-- Heading out again after *Back to rigging* counts as heading out, so a pitch that still has rope
-  then remembers what's on it by then. Rope that's rigged only on the way out isn't remembered.
-- *Rig as before* never rigs part of a reminder, since "P2 rigged as before" would then be untrue.
-  It doesn't cut a longer rope to length, or take gear that's on another pitch or written off. A
-  rope that's named twice takes two. Hardware that's marked as staying counts as on the pitch.
-- Underground, Redo takes just a tap, even if what it puts back was held, as *Rig as before* is.
-- A day that was reopened and closed again with the same summary isn't warned of as lost.
-- The same handover pasted twice is accepted. Two that differ are refused, so that the wrong one
-  isn't taken, and so is a whole one that's followed by one cut short.
+- **Ropes that hang side by side aren't allowed for,** so two short ones may not be flagged.
+- **Two teams' days aren't merged.** If both have closed a day since they last shared a logbook, the
+  phone that takes over loses its own, so copy or save those first.
+- **A private window forgets the page and the tally when it's closed,** and the page can't tell.
+- Over plain HTTP, or in a browser that can't keep pages, it's never ready for no signal.
+- A tally that can't be read is warned of only until the next change.
+- A browser that was closed may open unlocked.
+- A tap can count as a hold if the page freezes under it.
+- A bounce can't be told from quick typing, so 22 can give 2. Whenever a keypad ignores a tap on a
+  key, it says "A quick second tap was ignored" until it next takes one.
+- A screen reader is known by a click that has no pressure and isn't a finger's or a pen's. So a
+  mouse that reports no pressure is asked too, and can still hold. A screen reader that passes for a
+  finger has to use its own gesture for holding.
+- A pitch's numerals and buttons stay in sight if the page has 320 by 568 inside the browser's bars,
+  with text of the usual size. Its note and ropes scroll, with a glow to show that there's more, and
+  the strip of pitches on the way out is one row that slides along with you.
+- At the pitch, a note's lines run together, though the summary's text keeps them apart.
 - A handover's checksum catches accidents and not forgery, and anyone who has the text can read it.
+- One day of the sample kit hands over in about 400 characters. Sixty days of 30 pitches, 40 ropes
+  and 300 pieces of hardware can take 58,000, which some messaging apps cut short, so send the file.
+  With that logbook, a tap underground takes 5 or 6 ms on a desktop, against 5 ms with one day.
+
+## What's proved, and what's only tested
+
+The fourteen numbered rules are proved of the values and lists that the code works out. The claims
+count the gear for themselves, so a slip in the code's own counting can't change them too. It's also
+proved that the sketch is told to end a pitch's ropes at the floor unless they're short, and that
+neither a step nor working out the drop can crash. Claims that take in the start of the next day
+assume that the day's number doesn't overflow. Nothing else is proved not to crash, not even saving.
+
+**Everything else is only tested.** That includes all that the screens, the sketch and the summary
+show, that each button takes the step that it names, which stage may follow which, Undo and Redo,
+the guards against stray taps, saving, and finding a handover in a message or refusing a damaged
+one. Random trips of three days are compared with a plain notebook. On random pitches, the list to
+pick from and the sketch are each compared with the warning of a short rope.
+
+The scripts in site/test drive the built site in Chromium. They finish a trip through a lost signal
+and a killed browser, check "Ready for no signal" against whether the page then opens, press held
+buttons by mouse and through the accessibility tree, and hand over the sixty large days.
+
+Stet's pages are experimental, and this one has been tried only in desktop Chromium at a phone's
+size. A real phone, a real screen reader and a real loss of power haven't been tried.
 
 ## The code
 
-    stet run --watch    # serves it on this machine
-    stet test           # needs Node 22.15 or later, and Chromium
-    stet test --scripts # also opens the built site without a signal
-    stet prove
-    stet release        # writes the site to site/dist
+| In site/src | What's there |
+|-|-|
+| rules/ | The rules, with no vars or views. Start at trip.stet. A claim about one function is beside it. |
+| claims/ | The claims about whole trips, and stocktake.stet, by which claims count. None of it runs in the page. |
+| session.stet | Saving and Undo. The trip and the logbook are saved as one value, so they can't fall out of step. |
+| screens/ | Each stage of a trip. |
+| parts/ | What the screens share. presses.stet follows a press from its landing to its click. |
+| testing/ | What the tests share. Start a new test from `day_one` in days.tests, and `open_tally` in phones.tests. |
 
-In site/src, rules/ has the rules, with no vars or views, and claims/ has the claims about whole
-trips, which never run in the page. session.stet saves the tally and keeps
-Undo, screens/ has each stage, and parts/ has what they share. The tally is the trip and the earlier
-days, saved as one value so that they can't fall out of step. saved/ records its layout, and the
-handover's, so that a later version can't misread them.
+The numbered rules are claimed in these files: 1 in ledger, went_down and trip; 2 and 3 in cuts and
+rope; 4 in moves; 5 in reach and knots; 6 in reach and trip; 7 and 8 in closing, moves and trip; 9
+in gear; 10 in overnight; 11 and 12 in keeping, logbook and handover; 13 in rigging; and 14 in
+rig_as_before.
 
-It uses Stet's look, dialog, tabs, toasts, icons, data_table, undo and uploads' file button. It
-leaves out menus and combobox for picking a rope, since those are small floating lists and a cold
-thumb needs full-width rows. It leaves out shortcuts too, since its only keys are the keypad's
-digits. It draws its own notice of a failed save, since Stet's is white and lies over the buttons.
+stocktake.stet and the notebook in rules/model.tests must stay independent of the code that they
+check. saved/ records the layouts of the tally and the handover, so that a later version can't
+misread them.
+
+The page uses Stet's look, dialog, tabs, toasts, icons, data_table, undo and uploads' file button.
+It leaves out menus and combobox for picking a rope, since a cold thumb needs full-width rows, and
+shortcuts, since its only keys are the keypad's digits. It draws its own notice of a failed save,
+since Stet's is white and lies over the buttons.

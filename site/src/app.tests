@@ -1,8 +1,43 @@
 import test_tabs { css, open_tab }
 import ./testing/phones { saved, set_saved }
-import ./testing/thumbs { drop, hold, numerals, open_coming_out, open_underground, rig_rope, tap }
+import ./testing/thumbs {
+  cut, drop, hold, numerals, open_coming_out, open_underground, rig_rope, ropes_here, tap,
+}
 
 with test_tabs
+
+test "README.md's example trip gives just the figures and the summary that it shows" {
+  set_time_limit(2m)
+  tab = open_tab("/")
+  expect drop(tab) == "77 m"
+  hold(tab, "Go underground")
+  rig_rope(tab, "Red 80 m")
+  expect drop(tab) == "52 m"
+  cut(tab, "Red 80 m", "60")
+  expect ropes_here(tab) == ["Red 20 m"] and drop(tab) == "57 m"
+  tap(tab, "Rig one anchor", times: 2)
+  hold(tab, "Next pitch")
+  rig_rope(tab, "Blue 55 m")
+  tap(tab, "Rig one sling")
+  for button in ["Head out", "Bag the rest"] { hold(tab, button) }
+  tap(tab, "Up to P1")
+  for button in ["Leave the rest", "Close the trip"] { hold(tab, button) }
+  expect tab.is_visible("20 m of rope is hanging in the cave. There's none on P2.")
+  for button in ["Save as a file", "Copy as text"] { tap(tab, button) }
+  expect tab.copied() == tab.downloads()[0].text()
+  expect tab.copied() == """
+    Cold Kettle Pot, day 1
+
+    Hanging in the cave
+    P1: Red 20 m, 2 anchors
+    P2: nothing
+      Last rigged with Blue 55 m, 1 sling
+
+    In the bags: Red 60 m, Blue 55 m, Yellow 40 m, Green 22 m, 22 anchors, 8 slings, 30 carabiners
+    Written off: nothing
+    Deepest drop from the bags: 57 m, allowing 3 m for knots
+    """
+}
 
 test "the figure is the longest rope less the knots, and the ropes are drawn to scale" {
   tab = open_tab("/")
