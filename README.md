@@ -21,9 +21,8 @@ The page is written in Stet, and needs Node 22.15 or later. Its tests need Chrom
 
 Large steps have to be held for about a second, and their buttons say "hold".
 
-1. **Pack.** A first visit has a sample cave and kit, which you can change to match yours. Its
-   longest rope is Red 80 m and it allows 3 m for knots, so the drop is **77 m**. Hold
-   *Go underground*.
+1. **Pack.** A first visit has a sample cave and kit, which you can change. Its Red 80 m, less 3 m
+   for knots, makes the drop **77 m**. Hold *Go underground*.
 2. **Rig the first pitch.** Tap *Pick a rope* and then *Red 80 m*, and the drop falls to **52 m**.
    Tap *Cut*, type 60, and tap *Note the cut*. P1 now has Red 20 m, and the offcut in the bags makes
    the drop **57 m**. Tap the numeral under *Anchors* twice, without hurrying.
@@ -53,14 +52,15 @@ writes hardware off, or mends a miscount. Tap a rope to write it off or to undo 
 ## The rules that must always hold
 
 These are **proved** for every trip and every step. A step is one change to the tally, such as
-rigging an anchor. Undo, Redo and Take over aren't steps, since they replace the whole tally.
+rigging an anchor. Undo, Redo and Take over aren't steps. They replace the whole tally, so they can
+change it in ways that no step can.
 
 1. **It all adds up.** The rope and each kind of hardware in the bags, on the pitches and written
    off are counted truly, and come to what went down. That's what was packed or already hanging,
    and once you're underground, no step changes it until the next day begins.
 2. **A cut makes two pieces that equal the original,** puts the offcut in the bags, and changes no
    other gear. Underground, any cut is accepted that leaves rope on both sides, unless that rope is
-   written off. A rope's pieces always add up to the rope that was packed.
+   written off. A rope's pieces always add up to what was packed.
 3. **Undoing a cut restores that one rope.** Underground, a rope's latest cut can be undone just
    when its offcut is in the bags and the other piece isn't written off. The two are joined
    wherever that other piece is, and no other gear changes, so no hanging rope is shortened or
@@ -80,8 +80,8 @@ rigging an anchor. Undo, Redo and Take over aren't steps, since they replace the
 8. **No gear is on a pitch that doesn't exist.** A pitch keeps its name, depth and note until you
    change them or start another cave. Once it's listed on the way out, only starting another cave
    removes it. Going down, a last pitch that's rigged can always be followed by another.
-9. **The list for a pitch or the bags is whole.** It has each rope that's there once, with its true
-   colour and length, and no other. Its counts of hardware are right too.
+9. **The list for a pitch or the bags is whole.** It has just the ropes that are there, once each,
+   with their true colours and lengths, and the right counts of hardware.
 10. **Tomorrow's team finds each thing where it was left,** on its pitch or in the bags, and what
     was written off is gone. What's hanging has to be counted again on the way out. Packing changes
     only the bags, and starting another cave keeps just the bags.
@@ -107,9 +107,9 @@ rigging an anchor. Undo, Redo and Take over aren't steps, since they replace the
 ### Rigging
 
 - Underground, the allowance can be changed, but the kit can't unless you undo back to the packing.
-- A pitch's name, depth and note are optional, and words are saved as you type them. *Next pitch*
-  needs the pitch to have one of those or some gear, and heading out forgets a new pitch that has
-  none.
+- Words are saved as you type them.
+- *Next pitch* needs this one to have some gear, a name, a depth or a note. Heading out forgets a
+  new pitch that has none.
 - If a cut can't be undone, its sheet says which piece to bag first. The next day, each piece is a
   rope of its own.
 - A short rope is flagged and not refused, since a depth is often a guess. The list to pick from
@@ -136,8 +136,8 @@ rigging an anchor. Undo, Redo and Take over aren't steps, since they replace the
   puts everything back. Neither phone needs a signal.
 - Spaces, line breaks or words around a handover do no harm, and nor does pasting it twice. Its file
   can be in UTF-8, an older encoding such as Windows-1252, or UTF-16 with a byte-order mark.
-- Anything else is refused, such as a handover that's cut short, altered or doesn't add up, two that
-  differ, or a whole one followed by one cut short. Refusing or cancelling changes nothing.
+- A handover that's cut short, altered or doesn't add up is refused. So are two that differ, a whole
+  one followed by one cut short, and what isn't a handover. Refusing or cancelling changes nothing.
 
 ### Stray taps
 
@@ -154,9 +154,9 @@ rigging an anchor. Undo, Redo and Take over aren't steps, since they replace the
 
 ### Saving
 
-- A reload, or a change in another tab, keeps the tally and the logbook but empties Undo. A cut can
-  still be undone from its rope. If a tab has missed another's changes, its next press only brings
-  it up to date, and says so.
+- A reload, or a change in another tab, keeps the tally and the logbook but empties Undo. A rope's
+  own *Undo the last cut* still works. If a tab has missed another's changes, its next press only
+  brings it up to date, and says so.
 - If the phone's storage is full, the tally goes on, but a reload would lose the latest changes. A
   dark red notice says so until a save works, at the top of the page, of each sheet and of the lock.
   It covers no button, and can't be dismissed.
@@ -195,8 +195,7 @@ rigging an anchor. Undo, Redo and Take over aren't steps, since they replace the
 
 ## What's proved, and what's only tested
 
-The fourteen numbered rules are proved of the values and lists that the code works out. The claims
-count the gear for themselves, so a slip in the code's own counting can't change them too. It's also
+The fourteen numbered rules are proved of the values and lists that the code works out. It's also
 proved that the sketch is told to end a pitch's ropes at the floor unless they're short, and that
 neither a step nor working out the drop can crash. Claims that take in the start of the next day
 assume that the day's number doesn't overflow. Nothing else is proved not to crash, not even saving.
@@ -204,35 +203,27 @@ assume that the day's number doesn't overflow. Nothing else is proved not to cra
 **Everything else is only tested.** That includes all that the screens, the sketch and the summary
 show, that each button takes the step that it names, which stage may follow which, Undo and Redo,
 the guards against stray taps, saving, and finding a handover in a message or refusing a damaged
-one. Random trips of three days are compared with a plain notebook. On random pitches, the list to
-pick from and the sketch are each compared with the warning of a short rope.
+one. Random trips are compared with a plain notebook. The scripts in site/test try the built site
+with a lost signal, a killed browser, a mouse, the accessibility tree and the sixty large days.
 
-The scripts in site/test drive the built site in Chromium. They finish a trip through a lost signal
-and a killed browser, check "Ready for no signal" against whether the page then opens, press held
-buttons by mouse and through the accessibility tree, and hand over the sixty large days.
-
-Stet's pages are experimental, and this one has been tried only in desktop Chromium at a phone's
-size. A real phone, a real screen reader and a real loss of power haven't been tried.
+Stet's pages are experimental. This one has been tried only in desktop Chromium at a phone's size,
+and never with a real screen reader or a real loss of power.
 
 ## The code
 
 | In site/src | What's there |
 |-|-|
-| rules/ | The rules, with no vars or views. Start at trip.stet. A claim about one function is beside it. |
-| claims/ | The claims about whole trips, and stocktake.stet, by which claims count. None of it runs in the page. |
-| session.stet | Saving and Undo. The trip and the logbook are saved as one value, so they can't fall out of step. |
+| rules/ | The rules, with no vars or views. Start at trip.stet. |
+| claims/ | The claims about whole trips, which never run in the page. |
+| session.stet | Saving and Undo. |
 | screens/ | Each stage of a trip. |
 | parts/ | What the screens share. presses.stet follows a press from its landing to its click. |
-| testing/ | What the tests share. Start a new test from `day_one` in days.tests, and `open_tally` in phones.tests. |
+| testing/ | What the tests share. A new test starts from `day_one` and `open_tally`. |
 
-The numbered rules are claimed in these files: 1 in ledger, went_down and trip; 2 and 3 in cuts and
-rope; 4 in moves; 5 in reach and knots; 6 in reach and trip; 7 and 8 in closing, moves and trip; 9
-in gear; 10 in overnight; 11 and 12 in keeping, logbook and handover; 13 in rigging; and 14 in
-rig_as_before.
-
-stocktake.stet and the notebook in rules/model.tests must stay independent of the code that they
-check. saved/ records the layouts of the tally and the handover, so that a later version can't
-misread them.
+`stet prove --list-claims` lists every claim. claims/stocktake.stet and the notebook in
+rules/model.tests must stay independent of the code that they check, or one slip would change both.
+saved/ records the layouts of the tally and the handover, so that a later version can't misread
+them.
 
 The page uses Stet's look, dialog, tabs, toasts, icons, data_table, undo and uploads' file button.
 It leaves out menus and combobox for picking a rope, since a cold thumb needs full-width rows, and
